@@ -1,0 +1,142 @@
+// Rules, connections, and how an ordered list of rules treats a connection.
+import addr
+import json { Json }
+import printf
+
+pub type Action = allow | deny
+
+pub type Protocol = tcp | udp | icmp
+
+// What a rule asks of each part of a connection. Each can be written as "any".
+pub type Protocols = any | tcp | udp | icmp
+pub type Addresses = any | within(addr.Net)
+pub type Ports = any | between(PortRange)
+
+pub data PortRange { low: u16, high: u16 } where low <= high
+
+pub type Name = Text where not it.is_blank(), "can't be blank"
+
+// No field has a default, so that leaving one out can't widen a rule.
+pub data Rule {
+  name: Name,
+  action: Action,
+  protocol: Protocols,
+  source: Addresses,
+  destination: Addresses,
+  ports: Ports,
+} where protocol != :icmp or ports == :any, "icmp has no ports, so they must be \"any\""
+
+// A connection that matters to the team. Its port is the destination's.
+pub data Sample {
+  name: Name,
+  protocol: Protocol,
+  source: addr.Addr,
+  destination: addr.Addr,
+  port: u16? = none,
+} where (port is none) == (protocol == :icmp), "tcp and udp need a port, and icmp can't have one"
+
+pub Action is Json
+pub Rule is Json
+pub Sample is Json
+
+// ## Matching
+
+table includes_protocol(protocols: Protocols, protocol: Protocol) -> Bool {
+  :any  | _     => true
+  :tcp  | :tcp  => true
+  :udp  | :udp  => true
+  :icmp | :icmp => true
+  _     | _     => false
+}
+
+fn Addresses.includes(self, address: addr.Addr) -> Bool {
+  match self {
+    :any => true
+    // Logs often show an IPv4 host as ::ffff:10.0.0.1, but a firewall sees it as 10.0.0.1.
+    :within(network) => network.contains_exact(address.unmapped())
+  }
+}
+
+fn Ports.includes(self, port: u16?) -> Bool {
+  match self {
+    :any => true
+    :between(range) => port is some(number) and range.low <= number <= range.high
+  }
+}
+
+pub fn Rule.matches(self, sample: Sample) -> Bool {
+  includes_protocol(@protocol, sample.protocol)
+    and @ports.includes(sample.port)
+    and @source.includes(sample.source)
+    and @destination.includes(sample.destination)
+}
+
+// The firewall uses the first rule that matches, and its default action if none does.
+pub spec fn first_match(rules: [Rule], default: Action, sample: Sample) -> Action {
+  if rules.size == 0 { return default }
+  if rules[0].matches(sample) { rules[0].action } else { first_match(rules[1..], default, sample) }
+}
+
+pub fn treatment(rules: [Rule], default: Action, sample: Sample) -> Action {
+  claim result == first_match(rules, default, sample)
+
+  for at, rule in rules {
+    invariant first_match(rules, default, sample) == first_match(rules[at..], default, sample)
+
+    if rule.matches(sample) { return rule.action }
+  }
+
+  default
+}
+
+// ## Reading and printing
+
+pub Addresses is Shown {
+  fn text(self) -> Text {
+    match self {
+      :any => "any"
+      :within(network) => network.text()
+    }
+  }
+}
+
+pub Addresses is FromText {
+  misfit = "must be \"any\", an address, or a network such as \"10.0.0.0/8\""
+
+  fn read(text: Str) -> Addresses? {
+    if text == "any" { :any } else { :within(try addr.parse_net(text)) }
+  }
+}
+
+pub Ports is Shown {
+  fn text(self) -> Text {
+    match self {
+      :any => "any"
+      :between(range) if range.low == range.high => "{range.low}"
+      :between(range) => "{range.low}-{range.high}"
+    }
+  }
+}
+
+pub Ports is FromText {
+  misfit = "must be \"any\", a port such as \"443\", or a range such as \"8000-8080\""
+
+  fn read(text: Str) -> Ports? {
+    if text == "any" { return :any }
+    (first, last) = text.cut('-')
+    low = try parse_port(first)
+    high = try parse_port(last else first)
+    if low > high { return none }
+    :between(PortRange { low, high })
+  }
+}
+
+fn parse_port(text: Str) -> u16? { u16.of(try text.parse_digits(10)) }
+
+// Names come from files and from the firewall, so they could hold a terminal's control codes.
+pub fn printable(name: Name) -> Text { printf.replace_control_chars(name) }
+
+pub fn Rule.describe(self) -> Text {
+  ports = if @ports is :any { "" } else { " port {@ports}" }
+  "{printable(@name)}: {@action.name} {@protocol.name} from {@source} to {@destination}{ports}"
+}
