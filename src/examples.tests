@@ -29,3 +29,24 @@ pub fn sample(text: Str) -> Sample {
     port: words.get(3).map(word => u16(word.to_int() else panic("not a port"))),
   }
 }
+
+// ## A small world, in which generated rules often overlap and share names
+
+pub type SmallName = a | b | c | d | e | f | temporary
+pub type SmallPort = u16 where 1 <= it <= 4
+pub data SmallRule { name: SmallName, action: policy.Action, from: SmallPort, to: SmallPort }
+
+// Leaves out a rule whose name is taken, since the firewall and the file both refuse those.
+pub fn small_rules(drawn: [SmallRule]) -> List<Rule> {
+  var rules = List<Rule>()
+  for one in drawn {
+    name = if one.name is :temporary { "reorder-tmp-1" } else { one.name.name }
+    if rules.any(earlier => earlier.name == name) { continue }
+    ports = "{min(one.from, one.to)}-{max(one.from, one.to)}"
+    rules.push(rule("{name} {one.action.name} tcp any any {ports}"))
+  }
+
+  rules
+}
+
+pub fn to_port(port: Int) -> Sample { sample("tcp 192.0.2.1 10.0.0.5 {port}") }

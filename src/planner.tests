@@ -1,0 +1,87 @@
+import ./examples { SmallPort, SmallRule, rule, small_rules, to_port }
+import ./policy { Action, treatment }
+
+// Each of these rules allows one port, and has a sample.
+fn allowing(ports: [Int]) -> List<Rule> {
+  ports.map(port => rule("p{port} allow tcp any any {port}"))
+}
+
+fn goal_for(original: [Rule], desired: [Rule]) -> Goal {
+  Goal { original, desired, samples: List.filled_by(9, port => to_port(port)), default: :deny }
+}
+
+fn outline(goal: Goal) -> Text {
+  found = plan(goal, goal.original) else return "no plan"
+  found.steps
+    .map(step => "{if step.kind is :insert { "+" } else { "-" }}{step.rule.name}@{step.at}")
+    .join(" ")
+}
+
+fn lists_on_the_way(start: [Rule], steps: [Step]) -> List<List<Rule>> {
+  var rules = copy start
+  var lists: List<List<Rule>> = [rules]
+  for step in steps {
+    step.apply(edit rules)
+    lists.push(rules)
+  }
+
+  lists
+}
+
+test "equal lists need no steps" {
+  rules = allowing([1, 2][..each(0..=2)])
+  expect outline(goal_for(rules, rules)) == ""
+}
+
+test "additions and removals need no temporary rule" {
+  expect outline(goal_for(allowing([1, 2, 3]), allowing([4, 2, 5]))) == "+p4@1 +p5@4 -p3@3 -p1@0"
+}
+
+test "a rule that moves has a stand-in, and the others stay" {
+  expect outline(goal_for(allowing([1, 2, 3]), allowing([3, 1, 2])))
+    == "+reorder-tmp-1@0 -p3@3 +p3@0 -reorder-tmp-1@1"
+}
+
+test "a rule that's edited under its name has a stand-in" {
+  expect outline(goal_for(allowing([1]), [rule("p1 allow tcp any any 1-2")]))
+    == "+reorder-tmp-1@1 -p1@0 +p1@0 -reorder-tmp-1@1"
+}
+
+test "a stand-in's name isn't one that either list uses" {
+  taken = rule("reorder-tmp-1 deny tcp any any 8")
+  wanted = rule("reorder-tmp-2 deny tcp any any 7")
+  goal = goal_for(allowing([1, 2, 3]) + [taken], allowing([3, 1, 2]) + [wanted])
+  expect outline(goal).starts_with("+reorder-tmp-3@0")
+}
+
+test "a new plan carries on from wherever an earlier one stopped" {
+  goal = goal_for(allowing([1, 2, 3, 4, 5]), allowing([5, 4, 1, 2, 3, 6]))
+  first = plan(goal, goal.original) else panic("no plan")
+  for done, live in lists_on_the_way(goal.original, first.steps) {
+    expect plan(Goal { ..goal, original: live }, live)?.steps == first.steps[done..]
+  }
+}
+
+test "with room, there's always a plan, and every connection gets its old or new treatment" (
+  old_rules: List<SmallRule>,
+  new_rules: List<SmallRule>,
+  sampled: List<SmallPort>,
+  default: Action,
+) {
+  (original, desired) = (small_rules(old_rules), small_rules(new_rules))
+  goal = Goal { original, desired, samples: sampled.map(port => to_port(port)), default }
+  found = plan(goal, original) else panic("no plan")
+
+  lists = lists_on_the_way(original, found.steps)
+  expect lists.last() == desired
+  for port in 0..=5 {
+    var seen = lists.map(rules => treatment(rules, default, to_port(port)))
+    seen.dedup()
+    expect seen.size <= 2  // It changes at most once, so it never changes and changes back.
+  }
+
+  // Wherever the run stops, another can finish it.
+  for live in lists {
+    expect plan(Goal { ..goal, original: live }, live) is not none
+  }
+}
