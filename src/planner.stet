@@ -2,15 +2,21 @@
 import ./layout { Row }
 import ./policy { Rule }
 import ./safety { Goal, Step, is_safe_plan }
+import ./search
 
-pub data Plan { steps: List<Step> }
+pub type Protection = every_connection | samples_only
+
+pub data Plan { steps: List<Step>, protects: Protection }
 
 pub fn plan(goal: Goal, live: [Rule]) -> Plan? {
   claim if result is some(found) { is_safe_plan(goal, live, found.steps) }
 
   rows = layout.merge(live, goal.desired)
-  steps = layout.steps_for(rows, add_then_remove(rows))
-  if goal.approves(live, steps) { Plan { steps } } else { none }
+  roomy = layout.steps_for(rows, add_then_remove(rows))
+  if goal.approves(live, roomy) { return Plan { steps: roomy, protects: :every_connection } }
+
+  tight = layout.steps_for(rows, try search.find_order(goal, rows))
+  if goal.approves(live, tight) { Plan { steps: tight, protects: :samples_only } } else { none }
 }
 
 // Adds the new rules from the top down, and then removes the old ones from the bottom up. In the

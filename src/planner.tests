@@ -85,3 +85,87 @@ test "with room, there's always a plan, and every connection gets its old or new
     expect plan(Goal { ..goal, original: live }, live) is not none
   }
 }
+
+// ## A firewall that's nearly full
+
+fn with_limit(max_rules: Size, original: [Rule], desired: [Rule]) -> Goal {
+  Goal { ..goal_for(original, desired), max_rules }
+}
+
+test "with one free place, rules move one at a time" {
+  goal = with_limit(6, allowing([1, 2, 3, 4, 5]), allowing([4, 5, 1, 2, 3]))
+  expect outline(goal)
+    == "+reorder-tmp-1@0 -p4@4 +p4@0 -reorder-tmp-1@1 +reorder-tmp-2@1 -p5@5 +p5@1 -reorder-tmp-2@2"
+  expect plan(goal, goal.original)?.protects == :samples_only
+}
+
+test "an addition that would fill the list waits for the moves" {
+  goal = with_limit(4, allowing([1, 2, 3]), allowing([7, 3, 1, 2]))
+  expect outline(goal) == "+reorder-tmp-1@0 -p3@3 +p3@0 -reorder-tmp-1@1 +p7@0"
+}
+
+test "a removal makes room for a move" {
+  goal = with_limit(4, allowing([1, 2, 7, 3]), allowing([3, 1, 2]))
+  expect outline(goal) == "-p7@2 +reorder-tmp-1@0 -p3@3 +p3@0 -reorder-tmp-1@1"
+}
+
+test "in a full list, a rule can move only if no sample needs it" {
+  expect outline(with_limit(3, allowing([1, 2, 3]), allowing([3, 1, 2]))) == "no plan"
+  expect outline(with_limit(3, allowing([1, 2, 80]), allowing([80, 1, 2]))) == "-p80@2 +p80@0"
+}
+
+test "the search backs out of a split that has to wait for a merge" {
+  goal = with_limit(
+    5,
+    [rule("low allow tcp any any 1-3")] + allowing([6, 7, 8]),
+    allowing([1, 2, 3]) + [rule("high allow tcp any any 6-8")],
+  )
+  expect outline(goal) == "+high@4 -p8@3 +p1@3 -p7@2 +p2@3 -p6@1 +p3@3 -low@0"
+}
+
+test "a list that's over the limit has no plan" {
+  expect outline(with_limit(2, allowing([1]), allowing([1, 2, 3]))) == "no plan"
+}
+
+test "a sample that's meant to change doesn't get its new treatment from a rule that's leaving" {
+  goal = with_limit(
+    3,
+    [rule("f deny tcp any any 1-2"), rule("d allow tcp any any 2")],
+    [rule("a allow tcp any any 2"), rule("f deny tcp any any 1"), rule("c deny tcp any any 1")],
+  )
+  found = plan(goal, goal.original) else panic("no plan")
+  for live in lists_on_the_way(goal.original, found.steps) {
+    expect plan(Goal { ..goal, original: live }, live) is not none
+  }
+}
+
+type Spare = Size where it <= 2
+
+test "with little room, a plan keeps the samples and the limit, and can be finished later" (
+  old_rules: List<SmallRule>,
+  new_rules: List<SmallRule>,
+  sampled: List<SmallPort>,
+  default: Action,
+  spare: Spare,
+) {
+  (original, desired) = (small_rules(old_rules), small_rules(new_rules))
+  max_rules = max(original.size, desired.size) + spare
+  samples = sampled.map(port => to_port(port))
+  goal = Goal { original, desired, samples, default, max_rules }
+  kept = samples.filter(s => treatment(original, default, s) == treatment(desired, default, s))
+
+  // The check never has to turn down what the search finds.
+  found = plan(goal, original) else {
+    expect search.find_order(goal, layout.merge(original, desired)) is none
+    expect not kept.is_empty()
+    return
+  }
+
+  lists = lists_on_the_way(original, found.steps)
+  expect lists.last() == desired
+  for live in lists {
+    expect live.size <= max_rules and Set.of(live.map(rule => rule.name)).size == live.size
+    expect kept.all(s => treatment(live, default, s) == treatment(original, default, s))
+    expect plan(Goal { ..goal, original: live }, live) is not none
+  }
+}
