@@ -1,0 +1,24 @@
+// Reads the administrator's two files. A field that isn't known is refused, since ignoring one
+// could make a rule match more than its author meant.
+import error
+import io
+import json
+import ./policy { Rule, Sample }
+
+pub fn read_rules(path: Path) -> List<Rule> {
+  rules = read_list<Rule>(path)
+  var names = Set<Text>()
+  for rule in rules {
+    if names.has(rule.name) { fail error.other("{path}: two rules are named {rule.name}") }
+    names.add(rule.name)
+  }
+
+  rules
+}
+
+pub fn read_samples(path: Path) -> List<Sample> { read_list<Sample>(path) }
+
+fn read_list<T: json.Json + Owned>(path: Path) -> List<T> {
+  contents = io.read(path) catch e { fail error.other("{e}") }
+  json.decode_strict<List<T>>(contents) catch e { fail error.other("{path}: {e}") }
+}

@@ -1,0 +1,28 @@
+// The lines that a run prints.
+import ./layout
+import ./planner { Plan }
+import ./policy { printable, treatment }
+import ./safety { Goal, Step }
+
+// Positions count from 1, as the firewall's do.
+pub fn step_line(goal: Goal, step: Step) -> Text {
+  note = if layout.is_temporary(step.rule, goal.desired) { " (temporary)" } else { "" }
+  "{step.kind.name} {step.at + 1} {step.rule.describe()}{note}"
+}
+
+pub fn print_changing_samples(goal: Goal) {
+  for sample in goal.samples {
+    before = treatment(goal.original, goal.default, sample)
+    after = treatment(goal.desired, goal.default, sample)
+    if before != after {
+      Console.print("Sample {printable(sample.name)} changes from {before.name} to {after.name}.")
+    }
+  }
+}
+
+pub fn print_plan_summary(plan: Plan) {
+  Console.print("Planned {plan.steps.size.with_noun("step", "steps")}.")
+  if plan.protects is :samples_only {
+    Console.print("The firewall is short of room, so only the samples are protected on the way.")
+  }
+}
