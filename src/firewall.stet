@@ -4,6 +4,7 @@ import json { Json }
 import system
 import web
 import ./policy { Action, Rule }
+import ./safety { Step }
 
 pub type Firewall { api: web.Client }
 
@@ -27,4 +28,28 @@ pub fn Firewall.read(self) -> Listing {
   json.decode_strict<Listing>(response.full_body()) catch e {
     fail error.other("the firewall's list isn't in the expected form: {e}")
   }
+}
+
+// What's known of a change once its call has ended. `unknown` may still take effect later.
+pub type Outcome = accepted | refused(LogLine) | unknown(LogLine)
+
+pub fn Firewall.change(self, step: Step) -> Outcome {
+  rule_json = json.encode(step.rule)
+
+  // HTTP takes a DELETE to be safe to repeat, but here a second one would remove the next rule.
+  call = match step.kind {
+    :insert => web.Request { method: "POST", body: :json(rule_json), effect: :once }
+    :remove => web.Request { method: "DELETE", effect: :once }
+  }
+
+  sent = @api.send("/rules/{step.at + 1}", call)
+  if sent.status() is some(200..=299) { return :accepted }
+  if sent.shows_not_done() { :refused(describe(sent)) } else { :unknown(describe(sent)) }
+}
+
+fn describe(sent: web.SendResult) -> LogLine {
+  :response(response) = sent else return system.unquoted_line(sent.describe())
+  explanation = response.lossy_text()
+  if explanation.is_blank() { return "status {response.status}" }
+  "status {response.status}, {explanation.trim().first_bytes(200)}"
 }

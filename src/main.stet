@@ -1,6 +1,6 @@
-// reorder RULES SAMPLES
+// reorder RULES SAMPLES [--dry-run]
 //
-// Plans how to change a live firewall's list to the one in RULES, a rule at a time, without
+// Changes a live firewall's list to the one in RULES, a rule at a time, without
 // disturbing the connections in SAMPLES. FIREWALL_URL and FIREWALL_TOKEN say how to reach it.
 import cli
 import io
@@ -8,12 +8,14 @@ import ./firewall
 import ./inputs
 import ./output
 import ./planner
+import ./runner
 import ./safety { Goal }
 
 // Changes a live firewall's list one rule at a time, keeping the samples' treatment at every step.
 data Options {
   rules: cli.File,    // the desired list, in JSON
   samples: cli.File,  // the connections that matter, in JSON
+  dry_run: Bool,      // print the plan, and change nothing
 }
 
 Options is cli.Cli { rules as "RULES", samples as "SAMPLES" }
@@ -22,6 +24,7 @@ table Cause | exit_code: u8 | outcome: LogLine {
   no_plan   | 1             | "Nothing was changed."
   bad_input | 2             | "Nothing was changed."
   unchanged | 3             | "Nothing was changed."
+  partway   | 4             | "The list may be partly changed. Run the command again to finish."
 }
 
 type Failure { cause: Cause, reason: LogLine }
@@ -63,7 +66,16 @@ fn run(options: Options) {
 
   output.print_changing_samples(goal)
   output.print_plan_summary(plan)
-  for step in plan.steps { Console.print(output.step_line(goal, step)) }
+  if options.dry_run {
+    for step in plan.steps { output.print_step(goal, step) }
+    return Console.print("This was a dry run, so nothing was changed.")
+  }
+
+  runner.carry_out(api, goal, live, plan.steps) catch e {
+    fail Failure { cause: if e.may_have_changed { :partway } else { :unchanged }, reason: e.reason }
+  }
+
+  Console.print("The firewall's list matches the file.")
 }
 
 fn main() -> u8 {

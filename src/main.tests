@@ -5,7 +5,7 @@ import server/scenarios {
   set_peer_behavior, write_file,
 }
 import ./examples { rule, sample }
-import ./policy { Rule, Sample }
+import ./policy { Rule, Sample, treatment }
 
 with scenarios
 
@@ -32,7 +32,12 @@ fn samples() -> List<Sample> {
 
 // ## The fake firewall
 
-shared type FakeFirewall { rules: List<Rule>, max_rules: Size? = none }
+shared type FakeFirewall {
+  rules: List<Rule>,
+  max_rules: Size? = none,
+  changes: List<Text> = [],  // those that took effect, such as "insert 6 dns"
+  refused_name: Text? = none,
+}
 
 FakeFirewall is Peers {
   fn respond(edit self, request: PeerRequest) -> FakeResponse {
@@ -41,13 +46,39 @@ FakeFirewall is Peers {
     }
 
     match request.route {
-      ["GET", "rules"] => {
-        limit = if @max_rules is some(n) { ",\"max_rules\":{n}" } else { "" }
-        FakeResponse { body: "\{\"default\":\"deny\",\"rules\":{json.encode(@rules)}{limit}\}" }
-      }
+      ["GET", "rules"] => @listing()
+      ["POST", "rules", position] => @insert(position.to_int() else 0, request.body)
+      ["DELETE", "rules", position] => @remove(position.to_int() else 0)
       else => FakeResponse { status: 404 }
     }
   }
+}
+
+fn FakeFirewall.listing(self) -> FakeResponse {
+  limit = if @max_rules is some(n) { ",\"max_rules\":{n}" } else { "" }
+  FakeResponse { body: "\{\"default\":\"deny\",\"rules\":{json.encode(@rules)}{limit}\}" }
+}
+
+fn FakeFirewall.insert(edit self, position: Int, body: Str) -> FakeResponse {
+  added = json.try_decode<Rule>(body) else panic("not a rule")
+  if added.name == @refused_name { return FakeResponse { status: 403, body: "not permitted" } }
+  expect 1 <= position <= @rules.size + 1 and @rules.size != @max_rules
+  expect @rules.all(other => other.name != added.name)
+  @rules.insert(position - 1, added)
+  @record("insert {position} {added.name}")
+}
+
+fn FakeFirewall.remove(edit self, position: Int) -> FakeResponse {
+  removed = @rules.remove(position - 1)
+  expect removed != ssh() and removed != block()  // No test has a reason to move these.
+  @record("remove {position} {removed.name}")
+}
+
+// After every change, the three samples that both lists treat alike still get that treatment.
+fn FakeFirewall.record(edit self, change: Str) -> FakeResponse {
+  @changes.push(change)
+  expect samples()[..3].map(one => treatment(@rules, :deny, one)) == [:allow, :allow, :deny]
+  FakeResponse { status: 204 }
 }
 
 with Peers = FakeFirewall { rules: old_rules() }
@@ -81,8 +112,12 @@ const plan_text = """
 
   """
 
-test "it prints the plan" {
-  with_firewall(() => { expect reorder() == CommandResult { stdout: plan_text } })
+test "a dry run prints the plan, and changes nothing" {
+  with_firewall(() => {
+    expect reorder("--dry-run")
+      == CommandResult { stdout: plan_text + "This was a dry run, so nothing was changed.\n" }
+    expect Peers.changes.is_empty()
+  })
 }
 
 test "if no safe plan is found, nothing is changed" {
@@ -118,5 +153,52 @@ test "a list that can't be read or understood is left alone" {
 
     set_peer_behavior("firewall", Behavior { body: `{"default":"deny","rules":[],"next":"/2"}` })
     expect reorder().exit_code == 3 and Peers.rules == old_rules()
+  })
+}
+
+// ## Changing the list
+
+const done_text = "The firewall's list matches the file.\n"
+
+const planned_changes: List<Text> = [
+  "insert 1 reorder-tmp-1",
+  "insert 6 dns",
+  "remove 5 ftp",
+  "remove 4 web",
+  "insert 1 web",
+  "remove 2 reorder-tmp-1",
+]
+
+test "it takes the steps that it prints, and a second run has nothing to do" {
+  with_firewall(() => {
+    expect reorder() == CommandResult { stdout: plan_text + done_text }
+    expect Peers.rules == new_rules() and Peers.changes == planned_changes
+
+    expect reorder() == CommandResult { stdout: "Planned 0 steps.\n" + done_text }
+    expect Peers.changes == planned_changes
+  })
+}
+
+test "in a full firewall it makes room first, and says that only the samples are protected" {
+  with_firewall(() => {
+    Peers.max_rules = 4
+    run = reorder()
+    expect run.exit_code == 0 and run.stdout.contains("only the samples are protected")
+    expect Peers.rules == new_rules() and Peers.changes[0] == "remove 4 ftp"
+  })
+}
+
+test "a refused step stops the run, which says whether anything had changed" {
+  with_firewall(() => {
+    reason = `the firewall refused the step: status 403, "not permitted"`
+    Peers.refused_name = "reorder-tmp-1"
+    expect reorder().stderr == refusal(3, reason).stderr and Peers.changes.is_empty()
+
+    Peers.refused_name = "web"
+    run = reorder()
+    expect run.exit_code == 4 and run.stderr.contains("{reason}. The list may be partly changed.")
+
+    Peers.refused_name = none
+    expect reorder().exit_code == 0 and Peers.changes == planned_changes
   })
 }

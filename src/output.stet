@@ -5,9 +5,9 @@ import ./policy { printable, treatment }
 import ./safety { Goal, Step }
 
 // Positions count from 1, as the firewall's do.
-pub fn step_line(goal: Goal, step: Step) -> Text {
+pub fn print_step(goal: Goal, step: Step) {
   note = if layout.is_temporary(step.rule, goal.desired) { " (temporary)" } else { "" }
-  "{step.kind.name} {step.at + 1} {step.rule.describe()}{note}"
+  Console.print("{step.kind.name} {step.at + 1} {step.rule.describe()}{note}")
 }
 
 pub fn print_changing_samples(goal: Goal) {
