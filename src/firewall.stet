@@ -6,6 +6,8 @@ import web
 import ./policy { Action, Rule }
 import ./safety { Step }
 
+const usual_wait = 1s
+
 pub type Firewall { api: web.Client }
 
 // The firewall's list at one moment.
@@ -21,7 +23,7 @@ pub fn from_env() -> Firewall {
 
 pub fn Firewall.read(self) -> Listing {
   call = web.Request { headers: [("cache-control", "no-cache")], max_body: system.no_limit }
-  response = @api.request("/rules", call)
+  response = @api.request("/rules", call) catch e { fail error.other("can't read the list: {e}") }
 
   // An unknown field might narrow a rule or point to more rules, and then no check could be
   // trusted.
@@ -31,7 +33,7 @@ pub fn Firewall.read(self) -> Listing {
 }
 
 // What's known of a change once its call has ended. `unknown` may still take effect later.
-pub type Outcome = accepted | refused(LogLine) | unknown(LogLine)
+pub type Outcome = accepted | unknown(LogLine) | not_now(LogLine, wait: Duration) | refused(LogLine)
 
 pub fn Firewall.change(self, step: Step) -> Outcome {
   rule_json = json.encode(step.rule)
@@ -44,7 +46,14 @@ pub fn Firewall.change(self, step: Step) -> Outcome {
 
   sent = @api.send("/rules/{step.at + 1}", call)
   if sent.status() is some(200..=299) { return :accepted }
-  if sent.shows_not_done() { :refused(describe(sent)) } else { :unknown(describe(sent)) }
+  if not sent.shows_not_done() { return :unknown(describe(sent)) }
+  match sent {
+    :not_sent(_) => :not_now(describe(sent), usual_wait)
+    :response(response) if response.status is 408 | 409 | 429 | 503 => {
+      :not_now(describe(sent), response.retry_after(Clock.now()) else usual_wait)
+    }
+    else => :refused(describe(sent))
+  }
 }
 
 fn describe(sent: web.SendResult) -> LogLine {

@@ -1,4 +1,4 @@
-// reorder RULES SAMPLES [--dry-run]
+// reorder RULES SAMPLES [--dry-run] [--settle TIME]
 //
 // Changes a live firewall's list to the one in RULES, a rule at a time, without
 // disturbing the connections in SAMPLES. FIREWALL_URL and FIREWALL_TOKEN say how to reach it.
@@ -13,12 +13,17 @@ import ./safety { Goal }
 
 // Changes a live firewall's list one rule at a time, keeping the samples' treatment at every step.
 data Options {
-  rules: cli.File,    // the desired list, in JSON
-  samples: cli.File,  // the connections that matter, in JSON
-  dry_run: Bool,      // print the plan, and change nothing
+  rules: cli.File,       // the desired list, in JSON
+  samples: cli.File,     // the connections that matter, in JSON
+  dry_run: Bool,         // print the plan, and change nothing
+  settle: Settle = 60s,  // the longest that a change may take to show, if its reply is lost
 }
 
-Options is cli.Cli { rules as "RULES", samples as "SAMPLES" }
+type Settle = Duration where it > 0s, "must be more than 0s"
+
+Options is cli.Cli {
+  rules as "RULES", samples as "SAMPLES", settle as "--settle TIME"
+}
 
 table Cause | exit_code: u8 | outcome: LogLine {
   no_plan   | 1             | "Nothing was changed."
@@ -49,9 +54,7 @@ fn run(options: Options) {
     fail Failure { cause: :bad_input, reason: "{e}" }
   }
 
-  live = api.read() catch e {
-    fail Failure { cause: :unchanged, reason: "can't read the list: {e}" }
-  }
+  live = api.read() catch e { fail Failure { cause: :unchanged, reason: "{e}" } }
 
   goal = Goal {
     original: live.rules,
@@ -71,7 +74,7 @@ fn run(options: Options) {
     return Console.print("This was a dry run, so nothing was changed.")
   }
 
-  runner.carry_out(api, goal, live, plan.steps) catch e {
+  runner.carry_out(api, goal, live, plan.steps, options.settle) catch e {
     fail Failure { cause: if e.may_have_changed { :partway } else { :unchanged }, reason: e.reason }
   }
 

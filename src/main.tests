@@ -2,7 +2,7 @@
 import json
 import server/scenarios {
   Behavior, CommandResult, FakeResponse, PeerRequest, Peers, peer_address, run_command, set_peer,
-  set_peer_behavior, write_file,
+  set_peer_behavior, start_command, wait, write_file,
 }
 import ./examples { rule, sample }
 import ./policy { Rule, Sample, treatment }
@@ -37,7 +37,15 @@ shared type FakeFirewall {
   max_rules: Size? = none,
   changes: List<Text> = [],  // those that took effect, such as "insert 6 dns"
   refused_name: Text? = none,
+  writes: Int = 0,
+  // What goes wrong with a write, by its number from 0.
+  mishaps: Map<Int, Mishap> = Map(),
 }
+
+type Mishap =
+  | lose_reply
+  | answer_only(FakeResponse)  // without making the change
+  | then_outside_edit(Rule)    // someone else then puts this rule first
 
 FakeFirewall is Peers {
   fn respond(edit self, request: PeerRequest) -> FakeResponse {
@@ -45,12 +53,22 @@ FakeFirewall is Peers {
       return FakeResponse { status: 401 }
     }
 
-    match request.route {
-      ["GET", "rules"] => @listing()
-      ["POST", "rules", position] => @insert(position.to_int() else 0, request.body)
-      ["DELETE", "rules", position] => @remove(position.to_int() else 0)
-      else => FakeResponse { status: 404 }
-    }
+    if request.route == ["GET", "rules"] { return @listing() }
+
+    mishap = @mishaps.swap_remove(@writes)
+    @writes += 1
+    if mishap is some(:answer_only(answer)) { return answer }
+    response = @write(request)
+    if mishap is some(:then_outside_edit(added)) { @rules.insert(0, added) }
+    if mishap is some(:lose_reply) { FakeResponse { status: 0 } } else { response }
+  }
+}
+
+fn FakeFirewall.write(edit self, request: PeerRequest) -> FakeResponse {
+  match request.route {
+    ["POST", "rules", position] => @insert(position.to_int() else 0, request.body)
+    ["DELETE", "rules", position] => @remove(position.to_int() else 0)
+    else => panic("no such route")
   }
 }
 
@@ -200,5 +218,126 @@ test "a refused step stops the run, which says whether anything had changed" {
 
     Peers.refused_name = none
     expect reorder().exit_code == 0 and Peers.changes == planned_changes
+  })
+}
+
+// ## Lost replies
+
+test "a step whose reply is lost isn't taken twice" {
+  with_firewall(() => {
+    lost = each(0..6)
+    Peers.mishaps[lost] = :lose_reply
+    run = reorder()
+    expect run.exit_code == 0 and Peers.changes == planned_changes and Peers.writes == 6
+    expect run.stdout.contains("The step took effect. Replanned, with {5 - lost} step")
+  })
+}
+
+test "a step that never arrived, or came at a bad time, is printed and sent again" {
+  with_firewall(() => {
+    Peers.mishaps[2] = :answer_only(FakeResponse { status: each(0, 409, 429, 500, 503) })
+    run = reorder()
+    expect run.exit_code == 0 and Peers.changes == planned_changes
+    expect run.stdout.contains("didn't take effect. Replanned, with 4 steps to go.\nremove 5 ftp")
+    expect run.stdout.count("remove 5 ftp") == 2
+  })
+}
+
+test "a removal that lands late is waited for" {
+  with_firewall(() => {
+    (delay, options) = each((55s, ""), (4m, "--settle 5m"))
+    set_peer_behavior("firewall", Behavior { path: "/rules/5", response: :late(delay) })
+    expect reorder(options).exit_code == 0 and Peers.changes == planned_changes
+    expect Peers.writes == 6
+  })
+}
+
+test "it waits as long as the firewall asks" {
+  with_firewall(() => {
+    Peers.mishaps[0] = :answer_only(FakeResponse { status: 429, headers: [("retry-after", "90")] })
+    began = Clock.now()
+    expect reorder().exit_code == 0 and Clock.now() - began >= 90s
+  })
+}
+
+test "a step that's accepted but never shows isn't sent again" {
+  with_firewall(() => {
+    Peers.mishaps[2] = :answer_only(FakeResponse { status: 202 })
+    run = reorder()
+    expect run.exit_code == 4 and run.stderr.contains("accepted the step") and Peers.writes == 3
+  })
+}
+
+test "a step that keeps failing is given up" {
+  with_firewall(() => {
+    (status, exit_code) = each((500, 4), (429, 3))
+    for write in 0..20 { Peers.mishaps[write] = :answer_only(FakeResponse { status }) }
+    run = reorder()
+    expect run.exit_code == exit_code and run.stderr.contains("10 tries") and Peers.writes == 10
+  })
+}
+
+test "if the list can't be reread, the run waits out its last call and stops" {
+  with_firewall(() => {
+    Peers.mishaps[2] = :answer_only(FakeResponse { status: 0 })
+    process = start_command("rules.json samples.json")
+    wait(5s)
+    set_peer("firewall", :status(401))
+    expect process.wait_for_exit(50s) is none
+    expect process.wait_for_exit(1m) == 4 and Peers.writes == 3
+  })
+}
+
+test "whatever fails, each step is taken once, and a second run finishes the job" {
+  with_firewall(() => {
+    first = simulate(() => reorder())
+    if first.exit_code == 0 { expect Peers.rules == new_rules() }
+    if first.stderr.contains("Nothing was changed") { expect Peers.changes.is_empty() }
+
+    wait(60s)  // A run that was killed may have left a call on its way.
+    expect reorder().exit_code == 0 and Peers.changes == planned_changes
+  })
+}
+
+test "it gets through a firewall that often fails" {
+  with_firewall(() => {
+    set_peer("firewall", :flaky(30))
+    first = simulate(only: [], () => reorder())
+    if first.exit_code == 0 { expect Peers.rules == new_rules() }
+    expect Peers.changes.all(change => first.stdout.contains(change))
+
+    set_peer("firewall", :ok)
+    expect reorder().exit_code == 0 and Peers.changes == planned_changes
+  })
+}
+
+// ## Other editors
+
+test "when someone else's rule shifts the positions, it replans" {
+  with_firewall(() => {
+    Peers.mishaps[each(0..6)] = :then_outside_edit(rule("ntp allow udp any any 123"))
+    run = reorder()
+    expect run.exit_code == 0 and run.stdout.contains("Someone else changed the list.")
+    expect Peers.rules == new_rules() and Peers.changes.size == 7
+  })
+}
+
+test "when someone else changes a protected sample's treatment, it stops" {
+  with_firewall(() => {
+    Peers.mishaps[1] = :then_outside_edit(rule("emergency deny any any any any"))
+    run = reorder()
+    expect run.exit_code == 4 and run.stderr.contains("someone else changed the list")
+    expect Peers.writes == 2
+  })
+}
+
+test "it doesn't fight another editor forever" {
+  with_firewall(() => {
+    for n in 0..20 {
+      Peers.mishaps[n] = :then_outside_edit(rule("n{n} allow udp any any 123"))
+    }
+
+    run = reorder()
+    expect run.exit_code == 4 and run.stderr.contains("keeps changing") and Peers.writes == 10
   })
 }

@@ -26,3 +26,12 @@ pub fn print_plan_summary(plan: Plan) {
     Console.print("The firewall is short of room, so only the samples are protected on the way.")
   }
 }
+
+pub fn print_replan(finding: Str, steps: [Step]) {
+  Console.print("{finding}. Replanned, with {steps.size.with_noun("step", "steps")} to go.")
+}
+
+pub fn print_new_plan(plan: Plan) {
+  Console.print("Someone else changed the list.")
+  print_plan_summary(plan)
+}

@@ -1,30 +1,110 @@
-// Takes a plan's steps on the live firewall, and reads the list back after each one.
-import ./firewall { Firewall, Listing }
+// Takes a plan's steps on the live firewall. It reads the list back after each one, and replans
+// whenever a reply is lost or the list isn't what it expected.
+import error
+import tasks
+import ./firewall { Firewall, Listing, Outcome }
 import ./output
+import ./planner
+import ./policy { Rule }
 import ./safety { Goal, Step }
+
+// These keep a run from going on forever, with a broken firewall or against another editor.
+const max_tries_per_step = 10
+const max_outside_edits = 10
+
+const first_pause = 250ms
+const longest_pause = 15s
 
 pub data Stopped { reason: LogLine, may_have_changed: Bool }
 
-pub fn carry_out(api: Firewall, goal: Goal, start: Listing, planned: [Step]) {
-  var expected = copy start.rules, may_have_changed = false
-  for step in planned {
-    output.print_step(goal, step)
-    match api.change(step) {
-      :accepted => may_have_changed = true
-      :refused(why) => fail Stopped {
-        reason: "the firewall refused the step: {why}",
-        may_have_changed,
+type Setbacks { failed_tries: Int = 0, outside_edits: Int = 0 }
+
+// `settle` is the longest that a change may take to show in the list, once its call has ended.
+pub fn carry_out(api: Firewall, goal: Goal, start: Listing, planned: [Step], settle: Duration) {
+  var live = start, steps = copy planned, setbacks = Setbacks {}, may_have_changed = false
+  while not steps.is_empty() {
+    var expected = copy live.rules
+    steps[0].apply(edit expected)
+
+    output.print_step(goal, steps[0])
+    outcome = api.change(steps[0])
+    if outcome is :accepted | :unknown(_) { may_have_changed = true }
+
+    {
+      seen = read_back(api, outcome, expected, settle)
+      if seen.default != goal.default { fail error.other("someone changed the default action") }
+
+      if seen.rules == expected {
+        _ = steps.remove(0)
+        setbacks.failed_tries = 0
+        if outcome is not :accepted { output.print_replan("The step took effect", steps) }
+      } else if seen.rules == live.rules {
+        setbacks.count_failed_try(outcome, settle)
+        output.print_replan("The step didn't take effect", steps)
+      } else {
+        setbacks.count_outside_edit()
+        plan = planner.plan(goal, seen.rules) else fail error.other(
+          "someone else changed the list, and no safe plan was found from there"
+        )
+        output.print_new_plan(plan)
+        steps = plan.steps
       }
-      :unknown(why) => fail Stopped { reason: "the reply was lost: {why}", may_have_changed: true }
-    }
 
-    step.apply(edit expected)
-    live = api.read() catch e {
-      fail Stopped { reason: "can't read the list: {e}", may_have_changed }
+      live = seen
+    } catch e {
+      fail Stopped { reason: "{e}", may_have_changed }
     }
+  }
+}
 
-    if live.rules != expected {
-      fail Stopped { reason: "the list isn't what was expected", may_have_changed }
+// Returns the list once the last call can no longer change it.
+fn read_back(api: Firewall, outcome: Outcome, expected: [Rule], settle: Duration) -> Listing {
+  match outcome {
+    :accepted => read_when_settled(api, expected, settle)
+    :unknown(why) => {
+      Console.print("The reply was lost ({why}). Rereading the list.")
+      read_when_settled(api, expected, settle)
     }
+    :not_now(why, wait) => {
+      Console.print("The firewall didn't take the step ({why}). Rereading the list in {wait}.")
+      _ = tasks.sleep(wait)
+      api.read()
+    }
+    :refused(why) => fail error.other("the firewall refused the step: {why}")
+  }
+}
+
+// A change that isn't in the list yet may still be on its way, and it would hit the wrong rule if
+// another went first. So this waits out the whole time unless it sees the change. It waits even if
+// the list can't be read, so that no change is still on its way when the user runs it again.
+fn read_when_settled(api: Firewall, expected: [Rule], settle: Duration) -> Listing {
+  deadline = Clock.monotonic() + settle
+  var pause = first_pause
+  while Clock.monotonic() < deadline {
+    seen: Listing? = api.read() catch _ { none }
+    if seen is some(listing) and listing.rules == expected { return listing }
+    _ = tasks.sleep(min(pause, deadline - Clock.monotonic()))
+    pause = min(pause * 2, longest_pause)
+  }
+
+  api.read()
+}
+
+fn Setbacks.count_failed_try(edit self, outcome: Outcome, settle: Duration) {
+  // The firewall has promised this change, so sending it again could make it twice.
+  if outcome is :accepted {
+    fail error.other("the firewall accepted the step, but it isn't in the list after {settle}")
+  }
+
+  @failed_tries += 1
+  if @failed_tries == max_tries_per_step {
+    fail error.other("the step didn't take effect in {max_tries_per_step} tries")
+  }
+}
+
+fn Setbacks.count_outside_edit(edit self) {
+  @outside_edits += 1
+  if @outside_edits == max_outside_edits {
+    fail error.other("someone else keeps changing the list")
   }
 }
