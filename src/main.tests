@@ -1,5 +1,6 @@
 // These tests run the real main against a fake firewall, on a simulated network and clock.
 import json
+import tasks
 import server/scenarios {
   Behavior, CommandResult, FakeResponse, PeerRequest, Peers, peer_address, run_command, set_peer,
   set_peer_behavior, start_command, wait, write_file,
@@ -38,12 +39,18 @@ shared type FakeFirewall {
   changes: List<Text> = [],  // those that took effect, such as "insert 6 dns"
   refused_name: Text? = none,
   writes: Int = 0,
+  default: Text = "deny",
+  etags: Etags = :absent,
   // What goes wrong with a write, by its number from 0.
   mishaps: Map<Int, Mishap> = Map(),
 }
 
+type Etags = absent | weak | strong
+
 type Mishap =
   | lose_reply
+  | then_default_allow
+  | outside_edit_first(Rule)   // someone else puts this rule first, just before the write
   | answer_only(FakeResponse)  // without making the change
   | then_outside_edit(Rule)    // someone else then puts this rule first
 
@@ -58,7 +65,13 @@ FakeFirewall is Peers {
     mishap = @mishaps.swap_remove(@writes)
     @writes += 1
     if mishap is some(:answer_only(answer)) { return answer }
+    if mishap is some(:outside_edit_first(added)) { @rules.insert(0, added) }
+    if request.header("if-match") is some(etag) and (@etags != :strong or etag != @etag()) {
+      return FakeResponse { status: 412 }
+    }
+
     response = @write(request)
+    if mishap is some(:then_default_allow) { @default = "allow" }
     if mishap is some(:then_outside_edit(added)) { @rules.insert(0, added) }
     if mishap is some(:lose_reply) { FakeResponse { status: 0 } } else { response }
   }
@@ -72,9 +85,18 @@ fn FakeFirewall.write(edit self, request: PeerRequest) -> FakeResponse {
   }
 }
 
+fn FakeFirewall.etag(self) -> Text { "\"{@changes.size}-{@rules.size}\"" }
+
 fn FakeFirewall.listing(self) -> FakeResponse {
   limit = if @max_rules is some(n) { ",\"max_rules\":{n}" } else { "" }
-  FakeResponse { body: "\{\"default\":\"deny\",\"rules\":{json.encode(@rules)}{limit}\}" }
+  FakeResponse {
+    headers: match @etags {
+      :absent => []
+      :weak => [("etag", "W/{@etag()}")]
+      :strong => [("etag", @etag())]
+    },
+    body: "\{\"default\":\"{@default}\",\"rules\":{json.encode(@rules)}{limit}\}",
+  }
 }
 
 fn FakeFirewall.insert(edit self, position: Int, body: Str) -> FakeResponse {
@@ -189,6 +211,7 @@ const planned_changes: List<Text> = [
 
 test "it takes the steps that it prints, and a second run has nothing to do" {
   with_firewall(() => {
+    Peers.etags = each(Etags.all)
     expect reorder() == CommandResult { stdout: plan_text + done_text }
     expect Peers.rules == new_rules() and Peers.changes == planned_changes
 
@@ -339,5 +362,42 @@ test "it doesn't fight another editor forever" {
 
     run = reorder()
     expect run.exit_code == 4 and run.stderr.contains("keeps changing") and Peers.writes == 10
+  })
+}
+
+test "when someone else changes the default action, it stops" {
+  with_firewall(() => {
+    Peers.mishaps[1] = :then_default_allow
+    run = reorder()
+    expect run.exit_code == 4 and run.stderr.contains("default action") and Peers.writes == 2
+  })
+}
+
+test "with ETags, an edit just before a step can't make it hit the wrong rule" {
+  with_firewall(() => {
+    Peers.etags = :strong
+    Peers.mishaps[each(0..6)] = :outside_edit_first(rule("ntp allow udp any any 123"))
+    expect reorder().exit_code == 0 and Peers.rules == new_rules() and Peers.changes.size == 7
+  })
+}
+
+test "with ETags, a second run needn't wait, whatever failed in the first" {
+  with_firewall(() => {
+    Peers.etags = :strong
+    _ = simulate(() => reorder("--settle 1s"))
+    expect reorder().exit_code == 0
+    wait(60s)
+    expect Peers.rules == new_rules() and Peers.changes == planned_changes
+  })
+}
+
+test "with ETags, two people can run it at once" {
+  with_firewall(() => {
+    Peers.etags = :strong
+    set_peer("firewall", each(:ok, :flaky(20)))
+    _ = simulate(only: [], () => tasks.map_index(2, _ => reorder()))
+
+    set_peer("firewall", :ok)
+    expect reorder().exit_code == 0 and Peers.changes == planned_changes
   })
 }

@@ -27,7 +27,7 @@ pub fn carry_out(api: Firewall, goal: Goal, start: Listing, planned: [Step], set
     steps[0].apply(edit expected)
 
     output.print_step(goal, steps[0])
-    outcome = api.change(steps[0])
+    outcome = api.change(live, steps[0])
     if outcome is :accepted | :unknown(_) { may_have_changed = true }
 
     {
