@@ -4,12 +4,16 @@
 // disturbing the connections in SAMPLES. FIREWALL_URL and FIREWALL_TOKEN say how to reach it.
 import cli
 import io
-import ./firewall
+import ./firewall { Firewall }
 import ./inputs
 import ./output
 import ./planner
 import ./runner
 import ./safety { Goal }
+
+// There's no way to the firewall but those that the claims on `run` and `carry_out` are about.
+claim never uses network except [Firewall.read, Firewall.change]
+claim never uses Firewall.change except [runner.carry_out]
 
 // Changes a live firewall's list one rule at a time, keeping the samples' treatment at every step.
 data Options {
@@ -44,6 +48,18 @@ fn why_no_plan(goal: Goal) -> LogLine {
 }
 
 fn run(options: Options) {
+  // Nothing is changed without a safe plan, or in a dry run.
+  claim before Firewall.change(_, _, _) { not options.dry_run and planner.plan returned some(_) }
+
+  // The goal is made of the two files and the list that was read.
+  claim before runner.carry_out(_, goal, start, _, _) {
+    last Firewall.read returned start
+      and goal.original == start.rules
+      and goal.default == start.default
+      and inputs.read_rules returned goal.desired
+      and inputs.read_samples returned goal.samples
+  }
+
   (desired, samples, api) = {
     (
       inputs.read_rules(options.rules.path()),

@@ -6,7 +6,7 @@ import ./firewall { Firewall, Listing, Outcome }
 import ./output
 import ./planner
 import ./policy { Rule }
-import ./safety { Goal, Step }
+import ./safety { Goal, Step, after_step, fits, is_safe, is_safe_plan }
 
 // These keep a run from going on forever, with a broken firewall or against another editor.
 const max_tries_per_step = 10
@@ -21,8 +21,40 @@ type Setbacks { failed_tries: Int = 0, outside_edits: Int = 0 }
 
 // `settle` is the longest that a change may take to show in the list, once its call has ended.
 pub fn carry_out(api: Firewall, goal: Goal, start: Listing, planned: [Step], settle: Duration) {
+  proved require is_safe_plan(goal, start.rules, planned)
+
+  // A step is only sent if it's safe for the list that it was planned for.
+  claim before Firewall.change(_, seen, step) {
+    fits(goal, seen.rules, step) and is_safe(goal, after_step(seen.rules, step))
+  }
+
+  // That list is the latest one read, and no two steps are sent without a read between them.
+  claim before Firewall.change(_, seen, _) {
+    (Firewall.change never called and seen == start) or last Firewall.read returned seen
+  }
+
+  claim before Firewall.change(_, _, _) { read_back.calls.size == Firewall.change.calls.size }
+  claim before Firewall.change(_, _, step) { last output.print_step(_, step) returned _ }
+
+  // It only succeeds once it has seen the desired list.
+  claim if succeeds {
+    (Firewall.change never called and start.rules == goal.desired)
+      or (last Firewall.read returned seen and seen.rules == goal.desired)
+  }
+
+  // It only says that nothing was changed if every step that it sent was turned away.
+  claim if fails Stopped(stop) and not stop.may_have_changed {
+    every Firewall.change(_, _, _) returned outcome { outcome is :refused(_) | :not_now(_, _) }
+  }
+
   var live = start, steps = copy planned, setbacks = Setbacks {}, may_have_changed = false
   while not steps.is_empty() {
+    invariant is_safe_plan(goal, live.rules, steps)
+    invariant (Firewall.change never called and live == start) or last Firewall.read returned live
+    invariant read_back.calls.size == Firewall.change.calls.size
+    invariant may_have_changed
+      or every Firewall.change(_, _, _) returned earlier { earlier is :refused(_) | :not_now(_, _) }
+
     var expected = copy live.rules
     steps[0].apply(edit expected)
 
@@ -59,6 +91,8 @@ pub fn carry_out(api: Firewall, goal: Goal, start: Listing, planned: [Step], set
 
 // Returns the list once the last call can no longer change it.
 fn read_back(api: Firewall, outcome: Outcome, expected: [Rule], settle: Duration) -> Listing {
+  claim if succeeds { last Firewall.read returned result }
+
   match outcome {
     :accepted => read_when_settled(api, expected, settle)
     :unknown(why) => {
