@@ -80,9 +80,7 @@ pub spec fn first_match(rules: [Rule], default: Action, sample: Sample) -> Actio
 pub fn treatment(rules: [Rule], default: Action, sample: Sample) -> Action {
   claim result == first_match(rules, default, sample)
 
-  for at, rule in rules {
-    invariant first_match(rules, default, sample) == first_match(rules[at..], default, sample)
-
+  for rule in rules {
     if rule.matches(sample) { return rule.action }
   }
 

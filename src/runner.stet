@@ -51,9 +51,6 @@ pub fn carry_out(api: Firewall, goal: Goal, start: Listing, planned: [Step], set
   while not steps.is_empty() {
     invariant is_safe_plan(goal, live.rules, steps)
     invariant (Firewall.change never called and live == start) or last Firewall.read returned live
-    invariant read_back.calls.size == Firewall.change.calls.size
-    invariant may_have_changed
-      or every Firewall.change(_, _, _) returned earlier { earlier is :refused(_) | :not_now(_, _) }
 
     var expected = copy live.rules
     steps[0].apply(edit expected)

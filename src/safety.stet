@@ -127,10 +127,8 @@ proof fn unmatched_is_unaffected(goal: Goal, rules: [Rule], step: Step, sample: 
 
   if step.kind is :insert {
     skips_unmatched(rules[..step.at], step.rule, rules[step.at..], goal.default, sample)
-    prove rules == rules[..step.at] + rules[step.at..]
   } else {
     skips_unmatched(rules[..step.at], step.rule, rules[step.at + 1..], goal.default, sample)
-    prove rules == rules[..step.at] + [step.rule] + rules[step.at + 1..]
   }
 }
 
@@ -145,9 +143,5 @@ proof fn skips_unmatched(
     or first_match(above + [rule] + below, default, sample)
       == first_match(above + below, default, sample)
 
-  if above.size > 0 {
-    skips_unmatched(above[1..], rule, below, default, sample)
-    prove (above + [rule] + below)[1..] == above[1..] + [rule] + below
-    prove (above + below)[1..] == above[1..] + below
-  }
+  if above.size > 0 { skips_unmatched(above[1..], rule, below, default, sample) }
 }
