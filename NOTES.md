@@ -19,3 +19,25 @@
 4. A lost reply never makes a change happen twice, or at a position that has shifted.
 5. Every step that's sent to the firewall is printed.
 6. A run that stops partway can be finished by running it again.
+
+## Other rules
+- The old list is the one that the run first read, however often it replans.
+- Replanning keeps the rest of the plan if the list is as it was before the step or should be after
+  it. Any other list gets a new plan.
+- A rule that someone else adds during a run is removed, like any other that isn't in the file. But
+  the run stops if their edit changes a protected sample's treatment or the default action, and at
+  their tenth edit.
+- A step is tried up to 10 times after a lost reply, a 5xx, a 408, a 409, a 412 or a 429, and is
+  printed each time. Retry-After is obeyed. Any other refusal stops the run. A read is tried 6 times.
+- A step that the firewall accepted is never sent again. If it doesn't show in time, the run stops.
+- A run that stops doesn't undo its steps.
+- A sample that's meant to change does so once in a plan, and never changes back.
+- A rule that needn't move is never taken out to make room. The search for an order gives up after
+  20,000 dead ends.
+- Temporary rules are named reorder-tmp-N, with a number that neither list uses. A later run reuses
+  or removes any that were left.
+- An unknown field is refused, in the files and in the firewall's list. So is a network with bits
+  set after its prefix, such as 10.1.2.3/8.
+- Rules are compared by value, so 10.0.0.5 equals 10.0.0.5/32, which is how it's sent.
+- A rule with ports never matches icmp. An IPv4 network never matches an IPv6 address or the other
+  way round, and a sample's ::ffff:10.0.0.1 is the IPv4 address 10.0.0.1.

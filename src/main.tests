@@ -252,6 +252,7 @@ test "a step whose reply is lost isn't taken twice" {
     Peers.mishaps[lost] = :lose_reply
     run = reorder()
     expect run.exit_code == 0 and Peers.changes == planned_changes and Peers.writes == 6
+    expect run.stdout.contains("Rereading the list for up to 60s.")
     expect run.stdout.contains("The step took effect. Replanned, with {5 - lost} step")
   })
 }

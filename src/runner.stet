@@ -93,7 +93,7 @@ fn read_back(api: Firewall, outcome: Outcome, expected: [Rule], settle: Duration
   match outcome {
     :accepted => read_when_settled(api, expected, settle)
     :unknown(why) => {
-      Console.print("The reply was lost ({why}). Rereading the list.")
+      Console.print("The reply was lost ({why}). Rereading the list for up to {settle}.")
       read_when_settled(api, expected, settle)
     }
     :not_now(why, wait) => {
