@@ -29,6 +29,8 @@
   their tenth edit.
 - A step is tried up to 10 times after a lost reply, a 5xx, a 408, a 409, a 412 or a 429, and is
   printed each time. Retry-After is obeyed. Any other refusal stops the run. A read is tried 6 times.
+- Only a 4xx shows that a step that was sent wasn't taken. A 5xx, even with Retry-After, a redirect,
+  a 408 or a 499 counts as a lost reply, and the settle time starts after any Retry-After.
 - A step that the firewall accepted is never sent again. If it doesn't show in time, the run stops.
 - A run that stops doesn't undo its steps.
 - A sample that's meant to change does so once in a plan, and never changes back.

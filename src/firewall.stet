@@ -2,7 +2,7 @@
 import error
 import json { Json }
 import system
-import web
+import web { Http }
 import ./policy { Action, Rule }
 import ./safety { Step }
 
@@ -39,12 +39,29 @@ pub fn Firewall.read(self) -> Listing {
   listing
 }
 
-// What's known of a change once its call has ended. `unknown` may still take effect later.
-pub type Outcome = accepted | unknown(LogLine) | not_now(LogLine, wait: Duration) | refused(LogLine)
+// What's known of a change once its call has ended. `unknown` may still take effect later. `wait`
+// is how long to leave the firewall alone.
+pub type Outcome =
+  | accepted
+  | unknown(LogLine, wait: Duration)
+  | not_now(LogLine, wait: Duration)
+  | refused(LogLine)
 
 // `seen` is the list that the step's position refers to. If it came with an ETag, the firewall
 // refuses the step once that list is out of date.
 pub fn Firewall.change(self, seen: Listing, step: Step) -> Outcome {
+  // The HTTP client never repeats a step by itself.
+  claim Http.send.calls.size <= 1
+
+  // A step only counts as not taken if it never left, or got a 4xx.
+  claim if result is :not_now(_, _) | :refused(_) {
+    last web.Client.send returned sent
+      and (sent is :not_sent(_) | :invalid(_) or sent.status() is some(400..=499))
+  }
+
+  claim last web.Client.send returned sent
+    and (result is :accepted) == (sent.status() is some(200..=299))
+
   rule_json = json.encode(step.rule)
   var headers = List<(Str, Str)>()
   if seen.etag is some(etag) { headers.push(("if-match", etag)) }
@@ -57,14 +74,21 @@ pub fn Firewall.change(self, seen: Listing, step: Step) -> Outcome {
 
   sent = @api.send("/rules/{step.at + 1}", call)
   if sent.status() is some(200..=299) { return :accepted }
-  if not sent.shows_not_done() { return :unknown(describe(sent)) }
-  match sent {
-    :not_sent(_) => :not_now(describe(sent), usual_wait)
-    :response(response) if response.status is 408 | 409 | 412 | 429 | 503 => {
-      :not_now(describe(sent), response.retry_after(Clock.now()) else usual_wait)
-    }
-    else => :refused(describe(sent))
+
+  asked_wait = if sent is :response(response) { response.retry_after(Clock.now()) } else { none }
+  if may_take_effect(sent) { return :unknown(describe(sent), asked_wait else 0s) }
+  if sent is :not_sent(_) or sent.status() is some(409 | 412 | 429) {
+    return :not_now(describe(sent), asked_wait else usual_wait)
   }
+
+  :refused(describe(sent))
+}
+
+// `shows_not_done` also trusts a 503 that has Retry-After, but this firewall only promises that of
+// a 4xx. It doesn't trust a 408, which is waited for like a lost reply.
+fn may_take_effect(sent: web.SendResult) -> Bool {
+  if sent is :not_sent(_) | :invalid(_) { return false }
+  not (sent.status() is some(400..=499) and sent.shows_not_done())
 }
 
 fn describe(sent: web.SendResult) -> LogLine {

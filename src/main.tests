@@ -6,7 +6,7 @@ import server/scenarios {
   set_peer_behavior, start_command, wait, write_file,
 }
 import ./examples { rule, sample }
-import ./policy { Rule, Sample, treatment }
+import ./policy { Action, Rule, Sample, treatment }
 
 with scenarios
 
@@ -43,7 +43,12 @@ shared type FakeFirewall {
   etags: Etags = :absent,
   // What goes wrong with a write, by its number from 0.
   mishaps: Map<Int, Mishap> = Map(),
+  late_write: (Moment, Write)? = none,
+  // How both lists treat the first three samples.
+  kept: List<Action> = [:allow, :allow, :deny],
 }
+
+type Write = insert(position: Int, body: Text) | remove(position: Int)
 
 type Etags = absent | weak | strong
 
@@ -53,6 +58,7 @@ type Mishap =
   | outside_edit_first(Rule)   // someone else puts this rule first, just before the write
   | answer_only(FakeResponse)  // without making the change
   | then_outside_edit(Rule)    // someone else then puts this rule first
+  | answer_then_land(FakeResponse, delay: Duration)
 
 FakeFirewall is Peers {
   fn respond(edit self, request: PeerRequest) -> FakeResponse {
@@ -60,6 +66,7 @@ FakeFirewall is Peers {
       return FakeResponse { status: 401 }
     }
 
+    @land_late_write()
     if request.route == ["GET", "rules"] { return @listing() }
 
     mishap = @mishaps.swap_remove(@writes)
@@ -70,18 +77,37 @@ FakeFirewall is Peers {
       return FakeResponse { status: 412 }
     }
 
-    response = @write(request)
+    if mishap is some(:answer_then_land(answer, delay)) {
+      @late_write = (Clock.now() + delay, write_of(request))
+      return answer
+    }
+
+    response = @apply(write_of(request))
     if mishap is some(:then_default_allow) { @default = "allow" }
     if mishap is some(:then_outside_edit(added)) { @rules.insert(0, added) }
     if mishap is some(:lose_reply) { FakeResponse { status: 0 } } else { response }
   }
 }
 
-fn FakeFirewall.write(edit self, request: PeerRequest) -> FakeResponse {
+fn write_of(request: PeerRequest) -> Write {
   match request.route {
-    ["POST", "rules", position] => @insert(position.to_int() else 0, request.body)
-    ["DELETE", "rules", position] => @remove(position.to_int() else 0)
+    ["POST", "rules", position] => :insert(position.to_int() else 0, request.body)
+    ["DELETE", "rules", position] => :remove(position.to_int() else 0)
     else => panic("no such route")
+  }
+}
+
+fn FakeFirewall.apply(edit self, write: Write) -> FakeResponse {
+  match write {
+    :insert(position, body) => @insert(position, body)
+    :remove(position) => @remove(position)
+  }
+}
+
+fn FakeFirewall.land_late_write(edit self) {
+  if @late_write is some((due, write)) and due <= Clock.now() {
+    _ = @apply(write)
+    @late_write = none
   }
 }
 
@@ -117,7 +143,7 @@ fn FakeFirewall.remove(edit self, position: Int) -> FakeResponse {
 // After every change, the three samples that both lists treat alike still get that treatment.
 fn FakeFirewall.record(edit self, change: Str) -> FakeResponse {
   @changes.push(change)
-  expect samples()[..3].map(one => treatment(@rules, :deny, one)) == [:allow, :allow, :deny]
+  expect samples()[..3].map(one => treatment(@rules, :deny, one)) == @kept
   FakeResponse { status: 204 }
 }
 
@@ -259,7 +285,7 @@ test "a step whose reply is lost isn't taken twice" {
 
 test "a step that never arrived, or came at a bad time, is printed and sent again" {
   with_firewall(() => {
-    Peers.mishaps[2] = :answer_only(FakeResponse { status: each(0, 409, 429, 500, 503) })
+    Peers.mishaps[2] = :answer_only(FakeResponse { status: each(0, 408, 409, 412, 429, 500, 503) })
     run = reorder()
     expect run.exit_code == 0 and Peers.changes == planned_changes
     expect run.stdout.contains("didn't take effect. Replanned, with 4 steps to go.\nremove 5 ftp")
@@ -276,9 +302,42 @@ test "a removal that lands late is waited for" {
   })
 }
 
+fn retry_after(seconds: Int, status: Int) -> FakeResponse {
+  FakeResponse { status, headers: [("retry-after", "{seconds}")] }
+}
+
+test "a removal that's turned away by anything but a 4xx may still land, and isn't sent twice" {
+  with_firewall(() => {
+    Peers.rules = [ftp(), ssh(), web()]
+    Peers.kept = [:allow, :allow, :allow]
+    write_file("rules.json", json.encode([ssh(), web()]))
+    answer = retry_after(1, status: each(503, 500, 501, 502, 504, 507, 301, 302, 303, 307, 308))
+    Peers.mishaps[0] = :answer_then_land(answer, each(2s, 0s, 5s))
+
+    run = reorder("--settle 5s")
+    wait(5s)
+    Peers.land_late_write()
+    expect run.exit_code == 0 and Peers.rules == [ssh(), web()] and Peers.writes == 1
+  })
+}
+
+test "after a 503 whose step landed, a refusal doesn't say that nothing was changed" {
+  with_firewall(() => {
+    Peers.mishaps[0] = :answer_then_land(retry_after(1, status: 503), 0s)
+    Peers.refused_name = "dns"
+    run = reorder()
+    expect run.exit_code == 4 and run.stderr.contains("The list may be partly changed.")
+    expect Peers.changes == planned_changes[..1]
+  })
+}
+
 test "it waits as long as the firewall asks" {
   with_firewall(() => {
-    Peers.mishaps[0] = :answer_only(FakeResponse { status: 429, headers: [("retry-after", "90")] })
+    Peers.mishaps[0] = each(
+      :answer_only(retry_after(90, status: 429)),
+      :answer_only(retry_after(90, status: 503)),
+      :answer_then_land(retry_after(90, status: 503), 0s),
+    )
     began = Clock.now()
     expect reorder().exit_code == 0 and Clock.now() - began >= 90s
   })

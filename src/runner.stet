@@ -57,7 +57,7 @@ pub fn carry_out(api: Firewall, goal: Goal, start: Listing, planned: [Step], set
 
     output.print_step(goal, steps[0])
     outcome = api.change(live, steps[0])
-    if outcome is :accepted | :unknown(_) { may_have_changed = true }
+    if outcome is :accepted | :unknown(_, _) { may_have_changed = true }
 
     {
       seen = read_back(api, outcome, expected, settle)
@@ -92,8 +92,9 @@ fn read_back(api: Firewall, outcome: Outcome, expected: [Rule], settle: Duration
 
   match outcome {
     :accepted => read_when_settled(api, expected, settle)
-    :unknown(why) => {
+    :unknown(why, wait) => {
       Console.print("The reply was lost ({why}). Rereading the list for up to {settle}.")
+      _ = tasks.sleep(wait)
       read_when_settled(api, expected, settle)
     }
     :not_now(why, wait) => {
