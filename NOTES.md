@@ -32,7 +32,8 @@
 - Only a 4xx shows that a step that was sent wasn't taken. A 5xx, even with Retry-After, a redirect,
   a 408 or a 499 counts as a lost reply, and the settle time starts after any Retry-After.
 - A step that the firewall accepted is never sent again. If it doesn't show in time, the run stops.
-- A run that stops doesn't undo its steps.
+- A run that stops doesn't undo its steps. It exits with 4 once it has read a list that differs from
+  the old one, even if someone else made the change.
 - A sample that's meant to change does so once in a plan, and never changes back.
 - A rule that needn't move is never taken out to make room. The search for an order gives up after
   20,000 dead ends.

@@ -56,8 +56,19 @@ fn run(options: Options) {
     last Firewall.read returned start
       and goal.original == start.rules
       and goal.default == start.default
+      and goal.max_rules == start.max_rules
       and inputs.read_rules returned goal.desired
       and inputs.read_samples returned goal.samples
+  }
+
+  // Every other cause is reported with "Nothing was changed".
+  claim if fails Failure(failure) and failure.cause is not :partway {
+    Firewall.change never called
+      or any Firewall.read(_) returned start { runner.shows_no_change(start) }
+  }
+
+  claim if succeeds and not options.dry_run {
+    last Firewall.read returned seen and inputs.read_rules returned seen.rules
   }
 
   (desired, samples, api) = {

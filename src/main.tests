@@ -441,6 +441,21 @@ test "with ETags, an edit just before a step can't make it hit the wrong rule" {
   })
 }
 
+test "once it has read a different list, it never says that nothing was changed" {
+  with_firewall(() => {
+    Peers.etags = :strong
+    Peers.mishaps[0] = each(
+      :outside_edit_first(Rule { ..web(), name: "reorder-tmp-1" }),  // Another run took this step.
+      :outside_edit_first(rule("ntp allow udp any any 123")),
+      :outside_edit_first(rule("emergency deny any any any any")),
+      :answer_then_land(retry_after(1, status: 429), 0s),
+    )
+    Peers.mishaps[1] = :answer_only(FakeResponse { status: 403 })
+    run = reorder()
+    expect run.exit_code == 4 and run.stderr.contains("The list may be partly changed.")
+  })
+}
+
 test "with ETags, a second run needn't wait, whatever failed in the first" {
   with_firewall(() => {
     Peers.etags = :strong

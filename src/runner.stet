@@ -19,6 +19,12 @@ pub data Stopped { reason: LogLine, may_have_changed: Bool }
 
 type Setbacks { failed_tries: Int = 0, outside_edits: Int = 0 }
 
+// Every step that was sent was turned away, and every list that was read has `start`'s rules.
+pub spec fn shows_no_change(start: Listing) -> Bool {
+  (every Firewall.change(_, _, _) returned outcome { outcome is :refused(_) | :not_now(_, _) })
+    and every Firewall.read(_) returned seen { seen.rules == start.rules }
+}
+
 // `settle` is the longest that a change may take to show in the list, once its call has ended.
 pub fn carry_out(api: Firewall, goal: Goal, start: Listing, planned: [Step], settle: Duration) {
   proved require is_safe_plan(goal, start.rules, planned)
@@ -38,19 +44,19 @@ pub fn carry_out(api: Firewall, goal: Goal, start: Listing, planned: [Step], set
 
   // It only succeeds once it has seen the desired list.
   claim if succeeds {
-    (Firewall.change never called and start.rules == goal.desired)
+    (Firewall.change never called and Firewall.read never called and start.rules == goal.desired)
       or (last Firewall.read returned seen and seen.rules == goal.desired)
   }
 
-  // It only says that nothing was changed if every step that it sent was turned away.
-  claim if fails Stopped(stop) and not stop.may_have_changed {
-    every Firewall.change(_, _, _) returned outcome { outcome is :refused(_) | :not_now(_, _) }
-  }
+  // It only says that nothing was changed if both the replies and the lists that it read say so.
+  claim if fails Stopped(stop) and not stop.may_have_changed { shows_no_change(start) }
 
   var live = start, steps = copy planned, setbacks = Setbacks {}, may_have_changed = false
   while not steps.is_empty() {
     invariant is_safe_plan(goal, live.rules, steps)
-    invariant (Firewall.change never called and live == start) or last Firewall.read returned live
+    invariant (Firewall.change never called and Firewall.read never called and live == start)
+      or last Firewall.read returned live
+    invariant may_have_changed or shows_no_change(start)
 
     var expected = copy live.rules
     steps[0].apply(edit expected)
@@ -61,6 +67,7 @@ pub fn carry_out(api: Firewall, goal: Goal, start: Listing, planned: [Step], set
 
     {
       seen = read_back(api, outcome, expected, settle)
+      if seen.rules != start.rules { may_have_changed = true }
       if seen.default != goal.default { fail error.other("someone changed the default action") }
 
       if seen.rules == expected {
