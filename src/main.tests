@@ -378,6 +378,7 @@ test "whatever fails, each step is taken once, and a second run finishes the job
     if first.stderr.contains("Nothing was changed") { expect Peers.changes.is_empty() }
 
     wait(60s)  // A run that was killed may have left a call on its way.
+    expect Peers.changes.all(change => first.stdout.contains(change))
     expect reorder().exit_code == 0 and Peers.changes == planned_changes
   })
 }

@@ -25,6 +25,11 @@ pub spec fn shows_no_change(start: Listing) -> Bool {
     and every Firewall.read(_) returned seen { seen.rules == start.rules }
 }
 
+spec fn is_each_step_waited_for() -> Bool {
+  read_when_settled.calls.size
+    == Firewall.change.calls.count(call => call.result is some(:accepted | :unknown(_, _)))
+}
+
 // `settle` is the longest that a change may take to show in the list, once its call has ended.
 pub fn carry_out(api: Firewall, goal: Goal, start: Listing, planned: [Step], settle: Duration) {
   proved require is_safe_plan(goal, start.rules, planned)
@@ -42,6 +47,15 @@ pub fn carry_out(api: Firewall, goal: Goal, start: Listing, planned: [Step], set
   claim before Firewall.change(_, _, _) { read_back.calls.size == Firewall.change.calls.size }
   claim before Firewall.change(_, _, step) { last output.print_step(_, step) returned _ }
 
+  // A step that may have been taken is waited for, before another is sent or the run ends.
+  claim before Firewall.change(_, _, _) { is_each_step_waited_for() }
+  claim is_each_step_waited_for()
+  claim before read_when_settled(_, expected, time) {
+    time == settle
+      and last Firewall.change(_, seen, step) returned _
+      and expected == after_step(seen.rules, step)
+  }
+
   // It only succeeds once it has seen the desired list.
   claim if succeeds {
     (Firewall.change never called and Firewall.read never called and start.rules == goal.desired)
@@ -57,6 +71,7 @@ pub fn carry_out(api: Firewall, goal: Goal, start: Listing, planned: [Step], set
     invariant (Firewall.change never called and Firewall.read never called and live == start)
       or last Firewall.read returned live
     invariant may_have_changed or shows_no_change(start)
+    invariant is_each_step_waited_for()
 
     var expected = copy live.rules
     steps[0].apply(edit expected)
@@ -117,16 +132,25 @@ fn read_back(api: Firewall, outcome: Outcome, expected: [Rule], settle: Duration
 // another went first. So this waits out the whole time unless it sees the change. It waits even if
 // the list can't be read, so that no change is still on its way when the user runs it again.
 fn read_when_settled(api: Firewall, expected: [Rule], settle: Duration) -> Listing {
-  deadline = Clock.monotonic() + settle
+  claim (succeeds and result.rules == expected) or has_waited(settle)
+
+  deadline = now() + settle
   var pause = first_pause
-  while Clock.monotonic() < deadline {
+  while now() < deadline {
     seen: Listing? = api.read() catch _ { none }
     if seen is some(listing) and listing.rules == expected { return listing }
-    _ = tasks.sleep(min(pause, deadline - Clock.monotonic()))
+    _ = tasks.sleep(min(pause, deadline - now()))
     pause = min(pause * 2, longest_pause)
   }
 
   api.read()
+}
+
+// The HTTP client reads the clock too. This lets a claim speak of just the readings taken here.
+fn now() -> MonotonicTime { Clock.monotonic() }
+
+spec fn has_waited(time: Duration) -> Bool {
+  any now() returned began { last now() returned ended and ended >= began + time }
 }
 
 fn Setbacks.count_failed_try(edit self, outcome: Outcome, settle: Duration) {
