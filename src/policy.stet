@@ -39,6 +39,33 @@ pub Action is Json
 pub Rule is Json
 pub Sample is Json
 
+// ## What it means to match
+// These definitions share nothing with the code below, so that a slip there can't change both.
+
+spec fn applies_to(rule: Rule, sample: Sample) -> Bool {
+  (rule.protocol is :any or rule.protocol.name == sample.protocol.name)
+    and (if rule.ports is :between(range) {
+      sample.port is some(port) and not (port < range.low or port > range.high)
+    })
+    and (if rule.source is :within(network) { is_in_network(sample.source, network) })
+    and (if rule.destination is :within(network) { is_in_network(sample.destination, network) })
+}
+
+// The address is of the network's family, and they agree on each bit of the prefix.
+spec fn is_in_network(address: addr.Addr, network: addr.Net) -> Bool {
+  addr.shares_prefix(network.first, network.prefix_length, host_of(address))
+}
+
+// An address in ::ffff:0:0/96 is the IPv4 address in its last 32 bits.
+spec fn host_of(address: addr.Addr) -> addr.Addr {
+  if address is :v6(0, low) and low >> 32 == 0xffff { :v4(u32.wrap(low)) } else { address }
+}
+
+// The prefix is no longer than the address, and no bit is set after it.
+spec fn Addresses.is_valid(self) -> Bool {
+  if self is :within(network) { addr.is_network_start(network.first, network.prefix_length) }
+}
+
 // ## Matching
 
 table includes_protocol(protocols: Protocols, protocol: Protocol) -> Bool {
@@ -50,10 +77,27 @@ table includes_protocol(protocols: Protocols, protocol: Protocol) -> Bool {
 }
 
 fn Addresses.includes(self, address: addr.Addr) -> Bool {
+  claim if self is :within(network) and @is_valid() { result == is_in_network(address, network) }
+
+  proof tests_the_prefix(self, address.unmapped())
   match self {
     :any => true
     // Logs often show an IPv4 host as ::ffff:10.0.0.1, but a firewall sees it as 10.0.0.1.
     :within(network) => network.contains_exact(address.unmapped())
+  }
+}
+
+proof fn tests_the_prefix(addresses: Addresses, address: addr.Addr) {
+  claim if addresses is :within(network) and addresses.is_valid() {
+    network.contains_exact(address)
+      == addr.shares_prefix(network.first, network.prefix_length, address)
+  }
+
+  if addresses is :within(network) and addresses.is_valid() {
+    match network.first {
+      :v4(bits) => ip_begun_so(0, u64(bits), 96 + network.prefix_length)
+      :v6(high, low) => ip_begun_so(high, low, network.prefix_length)
+    }
   }
 }
 
@@ -65,6 +109,8 @@ fn Ports.includes(self, port: u16?) -> Bool {
 }
 
 pub fn Rule.matches(self, sample: Sample) -> Bool {
+  claim if @source.is_valid() and @destination.is_valid() { result == applies_to(self, sample) }
+
   includes_protocol(@protocol, sample.protocol)
     and @ports.includes(sample.port)
     and @source.includes(sample.source)
@@ -102,6 +148,8 @@ pub Addresses is FromText {
   misfit = "must be \"any\", an address, or a network such as \"10.0.0.0/8\""
 
   fn read(text: Str) -> Addresses? {
+    claim if result is some(addresses) { addresses.is_valid() }
+
     if text == "any" { :any } else { :within(try addr.parse_net(text)) }
   }
 }

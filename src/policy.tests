@@ -39,6 +39,53 @@ test "IPv4 and IPv6 are apart, and a mapped address is IPv4" {
   expect v6.matches(from_v6) and not v6.matches(from_v4)
 }
 
+test "a rule that's written in mapped form is an IPv6 one, and matches no sample" {
+  mapped = rule("r allow any {each("::ffff:10.0.0.1", "::ffff:0:0/96")} any any")
+  expect not mapped.matches(sample("icmp {each("10.0.0.1", "::ffff:10.0.0.1")} 10.0.0.2"))
+}
+
+// Writes 4 bytes as an IPv4 address, and 16 as an IPv6 one.
+fn address_text(bytes: [u8]) -> Text {
+  if bytes.size == 4 { return bytes.map(byte => "{byte}").join(".") }
+  bytes.chunks(2).map(pair => Int(pair[0]).hex(2) + Int(pair[1]).hex(2)).join(":")
+}
+
+test "a network, as it's written, depends on each bit of its prefix and no other" (
+  drawn: [u8; 16],
+) {
+  bytes = drawn[..each(4, 16)]
+  width = bytes.size * 8
+  anywhere = rule("r allow any any any any")
+  neighbors = List.filled_by(width, bit => {
+    var flipped = copy bytes
+    flipped[bit / 8] ^= u8(0x80 >> (bit % 8))
+    sample("icmp {address_text(flipped)} 192.0.2.1")
+  })
+
+  var first = List.filled(bytes.size, u8(0))
+  for prefix in 0..=width {
+    source = Addresses.read("{address_text(first)}/{prefix}") else panic("not a network")
+    for bit, neighbor in neighbors {
+      is_mapped = neighbor.source is :v6(0, low) and low >> 32 == 0xffff
+      expect Rule { ..anywhere, source }.matches(neighbor) == (bit >= prefix and not is_mapped)
+    }
+
+    if prefix < width {
+      first[prefix / 8] |= bytes[prefix / 8] & u8(0x80 >> (prefix % 8))
+    }
+  }
+}
+
+test "a range of ports, as it's written, includes both ends and nothing beyond" (a: u16, b: u16) {
+  (low, high) = (Int(min(a, b)), Int(max(a, b)))
+  ranged = rule("r allow any any any {low}-{high}")
+  for (port, is_inside) in [(low - 1, false), (low, true), (high, true), (high + 1, false)] {
+    if 0 <= port <= 65535 {
+      expect ranged.matches(sample("udp ::1 ::2 {port}")) == is_inside
+    }
+  }
+}
+
 test "the first rule that matches decides, and otherwise the default" {
   rules = [rule("block deny any 192.0.2.9 any any"), rule("web allow tcp any any 443")]
   default = each(Action.all)
