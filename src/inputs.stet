@@ -3,12 +3,17 @@
 import error
 import io
 import json
-import ./policy { Rule, Sample }
+import ./policy { Rule, Sample, has_unique_names }
 
 pub fn read_rules(path: Path) -> List<Rule> {
+  claim if succeeds { has_unique_names(result) }
+
   rules = read_list<Rule>(path)
   var names = Set<Text>()
-  for rule in rules {
+  for at, rule in rules {
+    invariant has_unique_names(rules[..at])
+    invariant every earlier in rules[..at] { names.has(earlier.name) }
+
     if names.has(rule.name) { fail error.other("{path}: two rules are named {rule.name}") }
     names.add(rule.name)
   }

@@ -2,7 +2,7 @@
 // other is some of these rows, in this order, so planning only has to choose when each is flipped
 // in or out.
 import diff
-import ./policy { Rule }
+import ./policy { Rule, has_unique_names }
 import ./safety { Step }
 
 const temporary_prefix = "reorder-tmp-"
@@ -17,32 +17,136 @@ pub fn is_temporary(rule: Rule, desired: [Rule]) -> Bool {
   rule.name.starts_with(temporary_prefix) and desired.all(wanted => wanted.name != rule.name)
 }
 
-pub fn merge(live: [Rule], desired: [Rule]) -> List<Row> {
-  live_names = Set.of(live.map(rule => rule.name))
-  var used_names = live_names.union(Set.of(desired.map(rule => rule.name)))
-  var rows = List<Row>()
+fn is_copy(rule: Rule, real: Rule) -> Bool { real == Rule { ..rule, name: real.name } }
 
-  for change in diff.items(with_real_names(live, desired), desired) {
-    match change {
-      :removed(from) => rows.push(Row { rule: live[from], role: :leaving, starts_live: true })
-      :same(from, to) if live[from] == desired[to] => {
-        rows.push(Row { rule: live[from], role: :staying, starts_live: true })
+// ## What a layout is
+
+// The rows hold both lists in order, and each stand-in is a copy of the row above it.
+pub spec fn is_layout(rows: [Row], live: [Rule], desired: [Rule]) -> Bool {
+  rows.filter(row => row.starts_live).map(row => row.rule) == live
+    and rows.filter(row => is_wanted(row)).map(row => row.rule) == desired
+    and has_sound_roles(rows)
+    and has_free_names(rows)
+}
+
+pub spec fn is_wanted(row: Row) -> Bool { row.role is :staying | :arriving }
+
+pub spec fn has_stand_in(rows: [Row], at: Int) -> Bool {
+  0 <= at < rows.size - 1 and rows[at + 1].role is :stand_in
+}
+
+pub spec fn has_sound_roles(rows: [Row]) -> Bool {
+  every at, row in rows {
+    match row.role {
+      :staying | :leaving => row.starts_live
+      :arriving => not row.starts_live
+      :stand_in =>
+        at > 0 and rows[at - 1].role is :arriving and is_copy(row.rule, rows[at - 1].rule)
+    }
+  }
+}
+
+// A row that has to go in only shares its name with leaving rows, and then it has a stand-in.
+pub spec fn has_free_names(rows: [Row]) -> Bool {
+  every at, row in rows {
+    every other_at, other in rows {
+      if other_at != at and other.rule.name == row.rule.name and not row.starts_live {
+        other.role is :leaving and has_stand_in(rows, at)
       }
-      :same(from, to) => {
+    }
+  }
+}
+
+// ## Merging
+
+pub fn merge(live: [Rule], desired: [Rule]) -> List<Row> {
+  proved require has_unique_names(desired)
+  claim is_layout(result, live, desired)
+
+  partners = pair_up(live, desired)
+  live_names = names_of(live)
+  var used_names = live_names.union(names_of(desired))
+  var rows = List<Row>(), from: Size = 0, to: Size = 0
+
+  while from < live.size or to < desired.size {
+    invariant from <= live.size and to <= desired.size
+    invariant rows.filter(row => row.starts_live).map(row => row.rule) == live[..from]
+    invariant rows.filter(row => is_wanted(row)).map(row => row.rule) == desired[..to]
+    invariant has_sound_roles(rows)
+    invariant every rule in live { used_names.has(rule.name) }
+    invariant every rule in desired { used_names.has(rule.name) }
+    invariant every row in rows { used_names.has(row.rule.name) }
+    invariant every at, row in rows {
+      has_stand_in(rows, at) or row.starts_live == live_names.has(row.rule.name)
+    }
+
+    invariant every row in rows {
+      if row.role is :arriving { desired.has(row.rule) }
+    }
+
+    invariant every row in rows {
+      row.role is :leaving or every at in to..desired.size { desired[at].name != row.rule.name }
+    }
+
+    invariant has_free_names(rows)
+
+    match next_role(live, from, desired, to, partners.get(from)) {
+      :leaving => {
+        rows.push(Row { rule: live[from], role: :leaving, starts_live: true })
+        from += 1
+      }
+      :staying => {
+        rows.push(Row { rule: live[from], role: :staying, starts_live: true })
+        from += 1
+        to += 1
+      }
+      :stand_in => {
         rows.push(Row { rule: desired[to], role: :arriving, starts_live: false })
         rows.push(Row { rule: live[from], role: :stand_in, starts_live: true })
+        from += 1
+        to += 1
       }
-      :added(to) => {
+      :arriving => {
         rows.push(Row { rule: desired[to], role: :arriving, starts_live: false })
         if live_names.has(desired[to].name) {
           rule = Rule { ..desired[to], name: reserve_temporary_name(edit used_names) }
           rows.push(Row { rule, role: :stand_in, starts_live: false })
         }
+
+        to += 1
       }
     }
   }
 
   rows
+}
+
+// Returns the role of `live[from]`, or :arriving if `desired[to]` goes above it. The diff that
+// chose `partner` isn't proved, so it's only a hint. A wrong one could make a plan longer, but not
+// unsafe.
+fn next_role(live: [Rule], from: Size, desired: [Rule], to: Size, partner: Size?) -> Role {
+  if from == live.size { return :arriving }
+  if to == desired.size or partner is none { return :leaving }
+  if partner != to { return :arriving }
+  if live[from] == desired[to] { return :staying }
+  if is_temporary(live[from], desired) and is_copy(live[from], desired[to]) { return :stand_in }
+  :leaving
+}
+
+// For each live rule that needn't move, the position of the desired rule that it is or stands for.
+fn pair_up(live: [Rule], desired: [Rule]) -> Map<Size, Size> {
+  var partners = Map<Size, Size>()
+  for change in diff.items(with_real_names(live, desired), desired) {
+    if change is :same(from, to) { partners[from] = to }
+  }
+
+  partners
+}
+
+fn names_of(rules: [Rule]) -> Set<policy.Name> {
+  claim every rule in rules { result.has(rule.name) }
+
+  Set.of(rules.map(rule => rule.name))
 }
 
 // Shows each stand-in that an earlier run left as the rule that it stands for, so that the merge
@@ -51,7 +155,7 @@ fn with_real_names(live: [Rule], desired: [Rule]) -> List<Rule> {
   var renamed = copy live
   for at, rule in live {
     if not is_temporary(rule, desired) { continue }
-    real = desired.first_where(wanted => wanted == Rule { ..rule, name: wanted.name }) else continue
+    real = desired.first_where(wanted => is_copy(rule, wanted)) else continue
     if at == 0 or live[at - 1] != real { renamed[at] = real }
   }
 
@@ -59,6 +163,9 @@ fn with_real_names(live: [Rule], desired: [Rule]) -> List<Rule> {
 }
 
 fn reserve_temporary_name(edit used_names: Set<policy.Name>) -> policy.Name {
+  claim not (old used_names).has(result) and used_names.has(result)
+  claim every name in old used_names { used_names.has(name) }
+
   var number = 1
   while used_names.has("{temporary_prefix}{number}") { number += 1 }
   name = "{temporary_prefix}{number}"

@@ -1,6 +1,6 @@
 // Proposes the steps from the live list to the desired one. The check in safety.stet decides.
 import ./layout { Row }
-import ./policy { Rule }
+import ./policy { Rule, has_unique_names }
 import ./safety { Goal, Step, is_safe_plan }
 import ./search
 
@@ -9,6 +9,7 @@ pub type Protection = every_connection | samples_only
 pub data Plan { steps: List<Step>, protects: Protection }
 
 pub fn plan(goal: Goal, live: [Rule]) -> Plan? {
+  proved require has_unique_names(goal.desired)
   claim if result is some(found) { is_safe_plan(goal, live, found.steps) }
 
   rows = layout.merge(live, goal.desired)

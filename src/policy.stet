@@ -35,6 +35,12 @@ pub data Sample {
   port: u16? = none,
 } where (port is none) == (protocol == :icmp), "tcp and udp need a port, and icmp can't have one"
 
+pub spec fn has_unique_names(rules: [Rule]) -> Bool {
+  every at, rule in rules {
+    every earlier in 0..at { rules[earlier].name != rule.name }
+  }
+}
+
 pub Action is Json
 pub Rule is Json
 pub Sample is Json

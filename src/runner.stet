@@ -5,7 +5,7 @@ import tasks
 import ./firewall { Firewall, Listing, Outcome }
 import ./output
 import ./planner
-import ./policy { Rule }
+import ./policy { Rule, has_unique_names }
 import ./safety { Goal, Step, after_step, fits, is_safe, is_safe_plan }
 
 // These keep a run from going on forever, with a broken firewall or against another editor.
@@ -32,6 +32,7 @@ spec fn is_each_step_waited_for() -> Bool {
 
 // `settle` is the longest that a change may take to show in the list, once its call has ended.
 pub fn carry_out(api: Firewall, goal: Goal, start: Listing, planned: [Step], settle: Duration) {
+  proved require has_unique_names(goal.desired)
   proved require is_safe_plan(goal, start.rules, planned)
 
   // A step is only sent if it's safe for the list that it was planned for.
