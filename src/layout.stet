@@ -1,9 +1,11 @@
 // Merges the live and desired lists into one list of rows. Every list on the way from one to the
 // other is some of these rows, in this order, so planning only has to choose when each is flipped
 // in or out.
+part proofs/layout
+
 import diff
 import ./policy { Rule, has_unique_names }
-import ./safety { Step }
+import ./safety { Step, after_step }
 
 const temporary_prefix = "reorder-tmp-"
 
@@ -178,10 +180,47 @@ pub fn stand_in_of(rows: [Row], at: Size) -> Size? {
   if at + 1 < rows.size and rows[at + 1].role is :stand_in { at + 1 } else { none }
 }
 
+// ## Flipping rows
+
+pub spec fn rules_in(rows: [Row], is_live: [Bool]) -> [Rule] {
+  if rows.size == 0 or is_live.size == 0 { return [] }
+  below = rules_in(rows[1..], is_live[1..])
+  if is_live[0] { [rows[0].rule] + below } else { below }
+}
+
+pub spec fn flipped(is_live: [Bool], row: Int) -> [Bool] {
+  if 0 <= row < is_live.size { is_live.with_item_at(row, not is_live[row]) } else { is_live }
+}
+
+pub spec fn live_after(rows: [Row], flips: [Size]) -> [Bool] {
+  claim result.size == rows.size
+
+  last = flips.last() else return rows.map(row => row.starts_live)
+  flipped(live_after(rows, flips[..flips.size - 1]), last)
+}
+
+pub spec fn is_step_for(rows: [Row], is_live: [Bool], row: Int, step: Step) -> Bool {
+  0 <= row < rows.size
+    and is_live.size == rows.size
+    and (step.kind is :remove) == is_live[row]
+    and step.at == is_live[..row].count(is_in => is_in)
+    and step.rule == rows[row].rule
+}
+
 // Turns the rows to flip, in order, into steps with the positions that they have at that moment.
 pub fn steps_for(rows: [Row], flips: [Size]) -> List<Step> {
+  claim result.size == flips.size
+  claim every done, step in result {
+    is_step_for(rows, live_after(rows, flips[..done]), flips[done], step)
+  }
+
   var is_live = rows.map(row => row.starts_live), steps = List<Step>()
-  for row in flips {
+  for at, row in flips {
+    invariant steps.size == at and is_live == live_after(rows, flips[..at])
+    invariant every done, step in steps {
+      is_step_for(rows, live_after(rows, flips[..done]), flips[done], step)
+    }
+
     steps.push(Step {
       kind: if is_live[row] { :remove } else { :insert },
       at: is_live[..row].count(is_in => is_in),
