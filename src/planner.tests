@@ -86,6 +86,31 @@ test "with room, there's always a plan, and every connection gets its old or new
   }
 }
 
+// The most rules that can stay where they are.
+fn most_that_stay(live: [Rule], desired: [Rule]) -> Int {
+  if live.is_empty() or desired.is_empty() { return 0 }
+  without_first = most_that_stay(live, desired[1..])
+  at = live.find(desired[0]) else return without_first
+  max(without_first, 1 + most_that_stay(live[at + 1..], desired[1..]))
+}
+
+test "it only needs a free place for each rule that's new, edited or moved, and one more" (
+  old_rules: List<SmallRule>,
+  new_rules: List<SmallRule>,
+) {
+  (original, desired) = (small_rules(old_rules), small_rules(new_rules))
+  free_places = desired.size - most_that_stay(original, desired) + 1
+  goal = with_limit(original.size + free_places, original, desired)
+  expect plan(goal, original)?.protects == :every_connection
+}
+
+test "there's a plan even if the live list repeats a rule or a stand-in" {
+  stand_in = rule("reorder-tmp-1 allow tcp any any 2")
+  live = each(allowing([1, 2, 1, 2]), [stand_in, stand_in] + allowing([1, 2]))
+  desired = allowing([2, 1][..each(0..=2)])
+  expect plan(goal_for(live, desired), live)?.protects == :every_connection
+}
+
 // ## A firewall that's nearly full
 
 fn with_limit(max_rules: Size, original: [Rule], desired: [Rule]) -> Goal {

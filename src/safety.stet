@@ -56,6 +56,26 @@ pub spec fn is_safe_plan(goal: Goal, rules: [Rule], steps: [Step]) -> Bool {
   fits(goal, rules, steps[0]) and is_safe_plan(goal, after_step(rules, steps[0]), steps[1..])
 }
 
+// The step leaves the connection's treatment as it is, or gives it the desired list's.
+pub spec fn spares(goal: Goal, rules: [Rule], step: Step, connection: Sample) -> Bool {
+  after = first_match(after_step(rules, step), goal.default, connection)
+  after == first_match(rules, goal.default, connection)
+    or after == first_match(goal.desired, goal.default, connection)
+}
+
+// It does so for every connection that there could be, sampled or not.
+pub spec fn is_harmless(goal: Goal, rules: [Rule], step: Step) -> Bool {
+  every connection: Sample { spares(goal, rules, step, connection) }
+}
+
+pub spec fn is_harmless_plan(goal: Goal, rules: [Rule], steps: [Step]) -> Bool {
+  decreases steps.size
+
+  if steps.size == 0 { return true }
+  is_harmless(goal, rules, steps[0])
+    and is_harmless_plan(goal, after_step(rules, steps[0]), steps[1..])
+}
+
 // ## Checking a plan
 
 pub fn Goal.keeps(self, rules: [Rule], sample: Sample) -> Bool {
