@@ -9,7 +9,7 @@ import ./inputs
 import ./output
 import ./planner
 import ./runner
-import ./safety { Goal }
+import ./safety { Goal, is_harmless_plan }
 
 // There's no way to the firewall but those that the claims on `run` and `carry_out` are about.
 claim never uses network except [Firewall.read, Firewall.change]
@@ -52,16 +52,30 @@ fn run(options: Options) {
   claim before Firewall.change(_, _, _) { not options.dry_run and planner.plan returned some(_) }
 
   // The goal is made of the two files and the list that was read.
-  claim before runner.carry_out(_, goal, start, _, _) {
+  claim before runner.carry_out(_, goal, start, _, settle) {
     last Firewall.read returned start
       and goal.original == start.rules
       and goal.default == start.default
       and goal.max_rules == start.max_rules
       and inputs.read_rules returned goal.desired
       and inputs.read_samples returned goal.samples
+      and settle == options.settle
   }
 
-  // Every other cause is reported with "Nothing was changed".
+  // Unless the user has been warned, the plan protects every connection.
+  claim before runner.carry_out(_, goal, start, steps, _) {
+    output.warn_short_of_room called or is_harmless_plan(goal, start.rules, steps)
+  }
+
+  // Only a lack of room can leave a run with no plan.
+  claim if fails Failure(failure) and failure.cause is :no_plan {
+    last Firewall.read returned start
+      and last inputs.read_rules returned rules
+      and start.max_rules is some(limit)
+      and limit <= start.rules.size + rules.size
+  }
+
+  // Every cause but :partway is reported with "Nothing was changed".
   claim if fails Failure(failure) and failure.cause is not :partway {
     Firewall.change never called
       or any Firewall.read(_) returned start { runner.shows_no_change(start) }

@@ -406,6 +406,17 @@ test "when someone else's rule shifts the positions, it replans" {
   })
 }
 
+test "if someone else's rule uses up the room, it warns before it goes on" {
+  with_firewall(() => {
+    Peers.max_rules = 6
+    Peers.mishaps[0] = :then_outside_edit(rule("ntp allow udp any any 123"))
+    run = reorder()
+    (before, after) = run.stdout.cut_text("only the samples are protected on the way.\n")
+    expect before.count("\ninsert ") == 1 and before.count("\nremove ") == 0 and after is not none
+    expect run.exit_code == 0 and Peers.rules == new_rules()
+  })
+}
+
 test "when someone else changes a protected sample's treatment, it stops" {
   with_firewall(() => {
     Peers.mishaps[1] = :then_outside_edit(rule("emergency deny any any any any"))

@@ -22,9 +22,11 @@ pub fn print_changing_samples(goal: Goal) {
 
 pub fn print_plan_summary(plan: Plan) {
   Console.print("Planned {plan.steps.size.with_noun("step", "steps")}.")
-  if plan.protects is :samples_only {
-    Console.print("The firewall is short of room, so only the samples are protected on the way.")
-  }
+  if plan.protects is :samples_only { warn_short_of_room() }
+}
+
+pub fn warn_short_of_room() {
+  Console.print("The firewall is short of room, so only the samples are protected on the way.")
 }
 
 pub fn print_replan(finding: Str, steps: [Step]) {

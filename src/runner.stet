@@ -6,7 +6,9 @@ import ./firewall { Firewall, Listing, Outcome }
 import ./output
 import ./planner
 import ./policy { Rule, has_unique_names }
-import ./safety { Goal, Step, after_step, fits, is_safe, is_safe_plan }
+import ./safety {
+  Goal, Step, after_step, fits, is_harmless, is_harmless_plan, is_safe, is_safe_plan,
+}
 
 // These keep a run from going on forever, with a broken firewall or against another editor.
 const max_tries_per_step = 10
@@ -40,7 +42,14 @@ pub fn carry_out(api: Firewall, goal: Goal, start: Listing, planned: [Step], set
     fits(goal, seen.rules, step) and is_safe(goal, after_step(seen.rules, step))
   }
 
-  // That list is the latest one read, and no two steps are sent without a read between them.
+  // If the first plan harms no connection, then nor does any step, until a new plan warns of that.
+  claim before Firewall.change(_, seen, step) {
+    if is_harmless_plan(goal, start.rules, planned) and output.warn_short_of_room never called {
+      is_harmless(goal, seen.rules, step)
+    }
+  }
+
+  // A step's list is the latest one read, and no two steps are sent without a read between them.
   claim before Firewall.change(_, seen, _) {
     (Firewall.change never called and seen == start) or last Firewall.read returned seen
   }
@@ -69,6 +78,10 @@ pub fn carry_out(api: Firewall, goal: Goal, start: Listing, planned: [Step], set
   var live = start, steps = copy planned, setbacks = Setbacks {}, may_have_changed = false
   while not steps.is_empty() {
     invariant is_safe_plan(goal, live.rules, steps)
+    invariant if is_harmless_plan(goal, start.rules, planned) {
+      output.warn_short_of_room called or is_harmless_plan(goal, live.rules, steps)
+    }
+
     invariant (Firewall.change never called and Firewall.read never called and live == start)
       or last Firewall.read returned live
     invariant may_have_changed or shows_no_change(start)
