@@ -1,3 +1,4 @@
+import random
 import ./examples { SmallPort, SmallRule, rule, small_rules, to_port }
 import ./policy { Action, treatment }
 
@@ -173,7 +174,29 @@ test "with little room, a plan keeps the samples and the limit, and can be finis
   default: Action,
   spare: Spare,
 ) {
-  (original, desired) = (small_rules(old_rules), small_rules(new_rules))
+  check_tight_plan(small_rules(old_rules), small_rules(new_rules), sampled, default, spare)
+}
+
+// Two lists that are drawn apart seldom share a rule, so the test above has few moves.
+test "the same holds when the rules are shuffled, and some come or go" (seed: u64, spare: Spare) {
+  var rng = random.new(seed)
+  var pool = List.filled_by(2 + rng.below(6), number => {
+    low = 1 + rng.below(4)
+    rule("r{number} {Action.all[rng.below(2)].name} tcp any any {low}-{low + rng.below(2)}")
+  })
+
+  original = copy pool[rng.below(2)..]
+  rng.shuffle(edit pool)
+  check_tight_plan(original, pool[rng.below(2)..], [1, 2, 3, 4], Action.all[rng.below(2)], spare)
+}
+
+fn check_tight_plan(
+  original: [Rule],
+  desired: [Rule],
+  sampled: [SmallPort],
+  default: Action,
+  spare: Spare,
+) {
   max_rules = max(original.size, desired.size) + spare
   samples = sampled.map(port => to_port(port))
   goal = Goal { original, desired, samples, default, max_rules }
@@ -188,6 +211,12 @@ test "with little room, a plan keeps the samples and the limit, and can be finis
 
   lists = lists_on_the_way(original, found.steps)
   expect lists.last() == desired
+  for sample in samples {
+    var seen = lists.map(rules => treatment(rules, default, sample))
+    seen.dedup()
+    expect seen.size <= 2
+  }
+
   for live in lists {
     expect live.size <= max_rules and Set.of(live.map(rule => rule.name)).size == live.size
     expect kept.all(s => treatment(live, default, s) == treatment(original, default, s))
