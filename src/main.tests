@@ -395,6 +395,38 @@ test "it gets through a firewall that often fails" {
   })
 }
 
+type Doubtful = Int where it is 0 | 302 | 500 | 502 | 503 | 504
+type Seconds = Int where 0 <= it <= 5
+type Fate = taken | busy | forbidden | dropped(Doubtful) | lands(Doubtful, after: Seconds)
+type Fates = List<Fate> where it.size < 10  // Ten tries in a row would end the run.
+
+test "whatever the replies, each step is taken once, and the exit code is true" (fates: Fates) {
+  with_firewall(() => {
+    for write, fate in fates {
+      Peers.mishaps[write] = match fate {
+        :taken => continue
+        :busy => :answer_only(retry_after(1, status: 429))
+        :forbidden => :answer_only(FakeResponse { status: 403, body: "" })
+        :dropped(status) => :answer_only(retry_after(1, status))
+        :lands(status, after) => :answer_then_land(retry_after(1, status), 1s * after)
+      }
+    }
+
+    run = reorder("--settle 5s")
+    wait(5s)
+    Peers.land_late_write()
+
+    met = fates.first_items(Peers.writes)
+    not_taken = met.count(fate => fate is :busy | :forbidden | :dropped(_))
+    expect Peers.changes == planned_changes[..Peers.writes - not_taken]
+    if met.has(:forbidden) {
+      expect run.exit_code == if met.all(fate => fate is :busy | :forbidden) { 3 } else { 4 }
+    } else {
+      expect run.exit_code == 0 and Peers.rules == new_rules()
+    }
+  })
+}
+
 // ## Other editors
 
 test "when someone else's rule shifts the positions, it replans" {
