@@ -11,7 +11,6 @@ pub fn read_rules(path: Path) -> List<Rule> {
   rules = read_list<Rule>(path)
   var names = Set<Text>()
   for at, rule in rules {
-    invariant has_unique_names(rules[..at])
     invariant every earlier in rules[..at] { names.has(earlier.name) }
 
     if names.has(rule.name) { fail error.other("{path}: two rules are named {rule.name}") }

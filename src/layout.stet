@@ -217,9 +217,6 @@ pub fn steps_for(rows: [Row], flips: [Size]) -> List<Step> {
   var is_live = rows.map(row => row.starts_live), steps = List<Step>()
   for at, row in flips {
     invariant steps.size == at and is_live == live_after(rows, flips[..at])
-    invariant every done, step in steps {
-      is_step_for(rows, live_after(rows, flips[..done]), flips[done], step)
-    }
 
     steps.push(Step {
       kind: if is_live[row] { :remove } else { :insert },

@@ -11,7 +11,6 @@ pub proof fn step_flips_its_row(rows: [Row], is_live: [Bool], row: Int, step: St
   after = flipped(is_live, row)
   splits_at(rows, is_live, row)
   splits_at(rows, after, row)
-  prove after[..row] == is_live[..row] and after[row + 1..] == is_live[row + 1..]
   has_a_rule_per_live_row(rows[..row], is_live[..row])
 }
 
@@ -45,9 +44,5 @@ pub proof fn is_a_filter(rows: [Row], is_live: [Bool], is_chosen: fn(Row) -> Boo
   require is_live.size == rows.size, every at, row in rows { is_live[at] == is_chosen(row) }
   claim rules_in(rows, is_live) == rows.filter(is_chosen).map(row => row.rule)
 
-  if rows.size > 0 {
-    is_a_filter(rows[1..], is_live[1..], is_chosen)
-    filter_join([rows[0]], rows[1..], is_chosen)
-    prove [rows[0]] + rows[1..] == rows
-  }
+  if rows.size > 0 { is_a_filter(rows[1..], is_live[1..], is_chosen) }
 }

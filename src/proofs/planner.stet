@@ -128,7 +128,6 @@ proof fn decides_as_desired(
   decides(rows, is_live, goal.default, connection)
   decides(rows, at_the_end, goal.default, connection)
   acts_as_its_rule(rows, first - 1, connection)
-  acts_as_its_rule(rows, decider(rows, at_the_end, connection), connection)
 }
 
 proof fn acts_as_its_rule(rows: [Row], at: Int, connection: Sample) {
@@ -158,7 +157,6 @@ proof fn good_flip_spares(
   decides(rows, after, goal.default, connection)
   first = decider(rows, after, connection)
   if first != decider(rows, is_live, connection) {
-    prove if is_live[row] { first > row } else { first == row }
     prove is_covered_above(rows, after, first)
     decides_as_desired(goal, live, rows, after, connection)
   }
@@ -188,7 +186,6 @@ proof fn good_flip_is_a_step(
 
   layout.step_flips_its_row(rows, is_live, row, step)
   layout.has_a_rule_per_live_row(rows, is_live)
-  prove starters(rows) == live.size
   if not is_live[row] { layout.lacks_name(rows, is_live, step.rule.name) }
 }
 
@@ -226,7 +223,6 @@ proof fn rest_is_a_plan(
     has_good_flip(rows, flips, done)
     good_flip_is_a_step(goal, live, rows, is_live, flips[done], steps[done])
     layout.step_flips_its_row(rows, is_live, flips[done], steps[done])
-    prove live_after(rows, flips[..done + 1]) == flipped(is_live, flips[done])
     rest_is_a_plan(goal, live, rows, flips, steps, done + 1)
   }
 }
