@@ -39,6 +39,7 @@ shared type FakeFirewall {
   changes: List<Text> = [],  // those that took effect, such as "insert 6 dns"
   refused_name: Text? = none,
   writes: Int = 0,
+  reads_to_fail: Int = 0,
   default: Text = "deny",
   etags: Etags = :absent,
   // What goes wrong with a write, by its number from 0.
@@ -67,7 +68,12 @@ FakeFirewall is Peers {
     }
 
     @land_late_write()
-    if request.route == ["GET", "rules"] { return @listing() }
+    if request.route == ["GET", "rules"] {
+      expect request.header("cache-control") == "no-cache"  // A cached list has stale positions.
+      if @reads_to_fail == 0 { return @listing() }
+      @reads_to_fail -= 1
+      return FakeResponse { status: 500 }
+    }
 
     mishap = @mishaps.swap_remove(@writes)
     @writes += 1
@@ -208,6 +214,26 @@ test "a mistake in a file is reported with its place" {
 
     write_file("rules.json", json.encode([web(), ssh(), web()]))
     expect reorder() == refusal(2, `"rules.json": two rules are named web`)
+  })
+}
+
+test "a field that isn't known, or no time to settle, is refused" {
+  with_firewall(() => {
+    expect reorder("--settle 0s").exit_code == 2
+
+    (file, text) =
+      each(("rules.json", json.encode(new_rules())), ("samples.json", json.encode(samples())))
+    write_file(file, text.replace(`"name"`, `"enabled":false,"name"`))
+    reason = "\"{file}\": \"[0]\": line 1: the name at column 3 isn't allowed here"
+    expect reorder() == refusal(2, reason)
+  })
+}
+
+test "a read is tried six times" {
+  with_firewall(() => {
+    (failures, exit_code) = each((5, 0), (6, 3))
+    Peers.reads_to_fail = failures
+    expect reorder().exit_code == exit_code
   })
 }
 
@@ -357,6 +383,18 @@ test "a step that keeps failing is given up" {
     for write in 0..20 { Peers.mishaps[write] = :answer_only(FakeResponse { status }) }
     run = reorder()
     expect run.exit_code == exit_code and run.stderr.contains("10 tries") and Peers.writes == 10
+  })
+}
+
+test "each step has ten tries of its own" {
+  with_firewall(() => {
+    for write in 0..20 {
+      if write % 10 != 9 {
+        Peers.mishaps[write] = :answer_only(FakeResponse { status: 429 })
+      }
+    }
+
+    expect reorder().exit_code == 0 and Peers.changes == planned_changes
   })
 }
 
