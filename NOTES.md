@@ -13,7 +13,8 @@
   changes.
 - **What does a rule for ::ffff:10.0.0.1 match?** We take it as an IPv6 network, and a sample with
   that address as IPv4, so it matches no sample. If the firewall applies such a rule to 10.0.0.1, a
-  plan for a nearly full list could cut that host off. Writing the rule as 10.0.0.1 avoids the doubt.
+  plan for a nearly full list could cut that host off. Writing the rule as 10.0.0.1 avoids the
+  doubt.
 
 ## Rules that must always hold
 1. A sample that the old and new lists treat alike gets that treatment at every step.
@@ -22,6 +23,10 @@
 4. A lost reply never makes a change happen twice, or at a position that has shifted.
 5. Every step that's sent to the firewall is printed.
 6. A run that stops partway can be finished by running it again.
+7. Unless the warning about room has been printed, no step takes the file's treatment away from any
+   connection, sampled or not.
+8. "Nothing was changed" is only said if no step could have been taken, and no list that was read
+   differs from the old one.
 
 ## Other rules
 - The old list is the one that the run first read, however often it replans.
@@ -31,7 +36,8 @@
   the run stops if their edit changes a protected sample's treatment or the default action, and at
   their tenth edit.
 - A step is tried up to 10 times after a lost reply, a 5xx, a 408, a 409, a 412 or a 429, and is
-  printed each time. Retry-After is obeyed. Any other refusal stops the run. A read is tried 6 times.
+  printed each time. Retry-After is obeyed. Any other refusal stops the run. A read is tried 6
+  times.
 - Only a 4xx shows that a step that was sent wasn't taken. A 5xx, even with Retry-After, a redirect,
   a 408 or a 499 counts as a lost reply, and the settle time starts after any Retry-After.
 - A step that the firewall accepted is never sent again. If it doesn't show in time, the run stops.

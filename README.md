@@ -31,7 +31,7 @@ then replans.
 | 0 | The list matches the file, or a dry run found a plan. |
 | 1 | No safe plan was found. Nothing was changed. |
 | 2 | A file, an option or a setting is wrong. Nothing was changed. |
-| 3 | The firewall couldn't be read, or wouldn't take the first step. Nothing was changed. |
+| 3 | The firewall couldn't be read or reached, or turned the first step away with a 4xx. Nothing was changed. |
 | 4 | It stopped partway, and may have left temporary rules. Run it again to finish. |
 
 **If the firewall sends no ETag,** let only one person edit it at a time, and after killing a run,
@@ -60,7 +60,8 @@ Positions count from 1. Each call has the token as `Authorization: Bearer`.
 | `DELETE /rules/N` | Removes the rule at position N. |
 
 If the list comes with a strong ETag, each change sends it in `If-Match`, and expects 412 if it's
-out of date. A 4xx has to mean that nothing was done.
+out of date. A 4xx has to mean that nothing was done. Any other error, even a 503 with Retry-After,
+is waited for like a lost reply.
 
 ## How it plans
 New rules go in from the top down, and then old ones come out from the bottom up. A rule that moves
@@ -69,22 +70,40 @@ connection, sampled or not. If the firewall is too full for it, the command sear
 that protects the samples, and says so.
 
 ## What's proved, and what's only tested
-Proved:
+The proofs are about the lists that the command reads and the calls that it makes. They don't show
+that a run ends, or that it can't panic.
+
+Proved of the plan:
 - Each step that's sent keeps the samples that the old and new lists treat alike, when it's applied
   to the list that was last read. This holds because every plan is checked at run time, and that
   check is proved to accept exactly the safe plans.
-- The list is read again between any two steps, and each step is printed before it's sent.
-- Outside a dry run, the steps only end in success once the list that was last read equals the
-  file's, in order.
+- Until the warning about room is printed, each step leaves every possible connection's treatment
+  as it is, or gives it the file's. So traffic that nobody sampled is protected too.
+- There's always such a plan to start with if the firewall has no limit, or has more free places
+  than the file has rules.
+- A rule matches a connection exactly when the protocol fits, the port is in its range, and each
+  address is of its network's family and has its prefix. That's for valid networks, and reading one
+  from text is proved to give no others.
+
+Proved of a run:
 - No step is sent in a dry run, or before a safe plan has been found.
+- The list is read again between any two steps, and each step is printed before it's sent, as at
+  most one HTTP call.
+- Unless a step got a 4xx or never left, the run neither sends another nor returns until the list
+  shows that step or the settle time is up.
+- Outside a dry run, it only succeeds once the list that was last read equals the file's, in order.
+- If a run tries any step and then says "Nothing was changed", each step got a 4xx or never left,
+  and every list that it read had the same rules.
 
 Only tested:
-- Whether a rule matches a connection, which those proofs rely on. So are reading the files, the
-  HTTP calls, the exit codes and the wording of what's printed.
-- That a plan is found whenever there's room, and then protects unsampled connections too. In a
-  nearly full firewall, the search may miss a plan that exists.
-- That the list last read is still the live one: waiting for late changes, and `If-Match`. These are
-  simulated with lost replies, kills and two runs at once.
+- Reading the files and the firewall's list, what's in each HTTP call, the exit codes and the
+  wording of what's printed.
+- That less room is enough: a free place for each rule that's new, edited or moved, and one more.
+  Over about 500 differences, more rules may be moved than need be.
+- The search in a nearly full firewall, which may miss a plan that exists.
+- That the list last read is still the live one. That rests on `If-Match`, or else on changes
+  landing within the settle time. It's simulated with lost replies, late changes, kills and two runs
+  at once.
 - That another run finishes one that stopped.
-- Size. A plan to reverse 5,000 rules with 5,000 samples takes about 3 s, or 15 s with only one
+- Size. A plan to reverse 5,000 rules with 5,000 samples takes about 4 s, or 18 s with only one
   place free.
