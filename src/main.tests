@@ -465,6 +465,19 @@ test "whatever the replies, each step is taken once, and the exit code is true" 
   })
 }
 
+// ## Lost output
+
+test "a closed pipe doesn't end the run while a step may still land" {
+  with_firewall(() => {
+    set_peer_behavior("firewall", Behavior { path: "/rules/5", response: :stall })
+    process = start_command("rules.json samples.json")
+    wait(1s)
+    process.close_output()
+    expect process.wait_for_exit(1m) is none
+    expect process.wait_for_exit(1m) == 4
+  })
+}
+
 // ## Other editors
 
 test "when someone else's rule shifts the positions, it replans" {

@@ -78,7 +78,7 @@ server = WatchedFirewall(int(os.environ["PORT"]), {})
 threading.Thread(target=server.serve_forever, daemon=True).start()
 
 
-def reorder(title, old, new, samples, max_rules, *options):
+def reorder(title, old, new, samples, max_rules, *options, stdout=subprocess.PIPE):
     server.listing = {"default": "deny", "rules": list(old), "max_rules": max_rules}
     server.version = 0
     pathlib.Path("rules.json").write_text(json.dumps(new))
@@ -87,9 +87,9 @@ def reorder(title, old, new, samples, max_rules, *options):
     began = time.monotonic()
     run = subprocess.run(
         [os.environ["PROGRAM"], "rules.json", "samples.json", *options],
-        env={**os.environ, **settings}, capture_output=True, text=True, timeout=120,
+        env={**os.environ, **settings}, stdout=stdout, stderr=subprocess.PIPE, text=True, timeout=120,
     )
-    steps = [line for line in run.stdout.splitlines() if line.startswith(("insert ", "remove "))]
+    steps = [line for line in (run.stdout or "").splitlines() if line.startswith(("insert ", "remove "))]
     print(f"{title}: exit {run.returncode}, {len(steps)} steps, {time.monotonic() - began:.1f} s")
     return run.returncode, len(steps)
 
@@ -121,7 +121,15 @@ def test_hopeless():
     assert server.version == 0
 
 
+def test_full_disk():
+    old = [make_rule(number) for number in range(3)]
+    with open("/dev/full", "w") as full:
+        exit_code, _ = reorder("no room for the output", old, old[::-1], [], None, stdout=full)
+    assert server.version == 0 and exit_code == 3
+
+
 test_live("with room", None)
 test_live("one free place", 201)
 test_large()
 test_hopeless()
+test_full_disk()
