@@ -15,6 +15,9 @@ import ./safety { Goal, is_harmless_plan }
 claim never uses network except [Firewall.read, Firewall.change]
 claim never uses Firewall.change except [runner.carry_out]
 
+// Any other way to print can lose a line unnoticed, or end the program while a step is on its way.
+claim never uses Console.print except [io.write_stdout]
+
 // Changes a live firewall's list one rule at a time, keeping the samples' treatment at every step.
 data Options {
   rules: cli.File,       // the desired list, in JSON
@@ -64,7 +67,7 @@ fn run(options: Options) {
 
   // Unless the user has been warned, the plan protects every connection.
   claim before runner.carry_out(_, goal, start, steps, _) {
-    output.warn_short_of_room called or is_harmless_plan(goal, start.rules, steps)
+    output.warn_short_of_room returned _ or is_harmless_plan(goal, start.rules, steps)
   }
 
   // Only a lack of room can leave a run with no plan.

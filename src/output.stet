@@ -1,4 +1,5 @@
 // The lines that a run prints.
+import io
 import ./layout
 import ./planner { Plan }
 import ./policy { printable, treatment }
@@ -6,6 +7,8 @@ import ./safety { Goal, Step }
 
 // Positions count from 1, as the firewall's do.
 pub fn print_step(goal: Goal, step: Step) {
+  claim if succeeds { io.write_stdout returned _ }
+
   note = if layout.is_temporary(step.rule, goal.desired) { " (temporary)" } else { "" }
   Console.print("{step.kind.name} {step.at + 1} {step.rule.describe()}{note}")
 }
@@ -26,6 +29,8 @@ pub fn print_plan_summary(plan: Plan) {
 }
 
 pub fn warn_short_of_room() {
+  claim if succeeds { io.write_stdout returned _ }
+
   Console.print("The firewall is short of room, so only the samples are protected on the way.")
 }
 

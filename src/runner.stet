@@ -44,7 +44,7 @@ pub fn carry_out(api: Firewall, goal: Goal, start: Listing, planned: [Step], set
 
   // If the first plan harms no connection, then nor does any step, until a new plan warns of that.
   claim before Firewall.change(_, seen, step) {
-    if is_harmless_plan(goal, start.rules, planned) and output.warn_short_of_room never called {
+    if is_harmless_plan(goal, start.rules, planned) and not (output.warn_short_of_room returned _) {
       is_harmless(goal, seen.rules, step)
     }
   }
@@ -79,7 +79,7 @@ pub fn carry_out(api: Firewall, goal: Goal, start: Listing, planned: [Step], set
   while not steps.is_empty() {
     invariant is_safe_plan(goal, live.rules, steps)
     invariant if is_harmless_plan(goal, start.rules, planned) {
-      output.warn_short_of_room called or is_harmless_plan(goal, live.rules, steps)
+      output.warn_short_of_room returned _ or is_harmless_plan(goal, live.rules, steps)
     }
 
     invariant (Firewall.change never called and Firewall.read never called and live == start)
