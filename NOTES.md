@@ -41,6 +41,8 @@
 - Only a 4xx shows that a step that was sent wasn't taken. A 5xx, even with Retry-After, a redirect,
   a 408 or a 499 counts as a lost reply, and the settle time starts after any Retry-After.
 - A step that the firewall accepted is never sent again. If it doesn't show in time, the run stops.
+- If the output can't be written, as after `| head`, the run waits for the step that's on its way,
+  and sends no other. It still exits with 0 if that step was the last.
 - A run that stops doesn't undo its steps. It exits with 4 once it has read a list that differs from
   the old one, even if someone else made the change.
 - A sample that's meant to change does so once in a plan, and never changes back.

@@ -31,7 +31,7 @@ then replans.
 | 0 | The list matches the file, or a dry run found a plan. |
 | 1 | No safe plan was found. Nothing was changed. |
 | 2 | A file, an option or a setting is wrong. Nothing was changed. |
-| 3 | The firewall couldn't be read or reached, or turned the first step away with a 4xx. Nothing was changed. |
+| 3 | The firewall couldn't be read or reached, or turned the first step away with a 4xx, or the output couldn't be written. Nothing was changed. |
 | 4 | It stopped partway, and may have left temporary rules. Run it again to finish. |
 
 **If the firewall sends no ETag,** let only one person edit it at a time, and after killing a run,

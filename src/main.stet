@@ -15,9 +15,6 @@ import ./safety { Goal, is_harmless_plan }
 claim never uses network except [Firewall.read, Firewall.change]
 claim never uses Firewall.change except [runner.carry_out]
 
-// Any other way to print can lose a line unnoticed, or end the program while a step is on its way.
-claim never uses Console.print except [io.write_stdout]
-
 // Changes a live firewall's list one rule at a time, keeping the samples' treatment at every step.
 data Options {
   rules: cli.File,       // the desired list, in JSON
@@ -88,6 +85,9 @@ fn run(options: Options) {
     last Firewall.read returned seen and inputs.read_rules returned seen.rules
   }
 
+  // Any other way to print can lose a line unnoticed, or end the run while a step is on its way.
+  claim never uses Console.print except [io.write_stdout]
+
   (desired, samples, api) = {
     (
       inputs.read_rules(options.rules.path()),
@@ -111,18 +111,22 @@ fn run(options: Options) {
   plan = planner.plan(goal, live.rules)
     else fail Failure { cause: :no_plan, reason: why_no_plan(goal) }
 
-  output.print_changing_samples(goal)
-  output.print_plan_summary(plan)
-  if options.dry_run {
-    for step in plan.steps { output.print_step(goal, step) }
-    return Console.print("This was a dry run, so nothing was changed.")
+  {
+    output.print_changing_samples(goal)
+    output.print_plan_summary(plan)
+    if options.dry_run {
+      for step in plan.steps { output.print_step(goal, step) }
+      return output.print("This was a dry run, so nothing was changed.")
+    }
+  } catch e {
+    fail Failure { cause: :unchanged, reason: "{e}" }
   }
 
   runner.carry_out(api, goal, live, plan.steps, options.settle) catch e {
     fail Failure { cause: if e.may_have_changed { :partway } else { :unchanged }, reason: e.reason }
   }
 
-  Console.print("The firewall's list matches the file.")
+  output.note("The firewall's list matches the file.")
 }
 
 fn main() -> u8 {

@@ -478,6 +478,27 @@ test "a closed pipe doesn't end the run while a step may still land" {
   })
 }
 
+test "once its output is lost it sends no step, and the exit code is true" {
+  with_firewall(() => {
+    last = each(0..6)
+    Peers.mishaps[last] = :answer_then_land(FakeResponse { status: 504 }, 5s)
+    process = start_command("rules.json samples.json")
+    wait(2s)
+    process.close_output()
+    expect process.wait_for_exit(1m) == if last == 5 { 0 } else { 4 }
+    expect Peers.changes == planned_changes[..last + 1]
+  })
+}
+
+test "a plan that can't be printed is a failure, even in a dry run" {
+  with_firewall(() => {
+    process = start_command("rules.json samples.json {each("", "--dry-run")}")
+    process.close_output()
+    expect process.wait_for_exit(1m) == 3 and Peers.writes == 0
+    expect process.stderr().contains("output was lost")
+  })
+}
+
 // ## Other editors
 
 test "when someone else's rule shifts the positions, it replans" {

@@ -90,7 +90,7 @@ pub fn carry_out(api: Firewall, goal: Goal, start: Listing, planned: [Step], set
     var expected = copy live.rules
     steps[0].apply(edit expected)
 
-    output.print_step(goal, steps[0])
+    output.print_step(goal, steps[0]) catch e { fail Stopped { reason: "{e}", may_have_changed } }
     outcome = api.change(live, steps[0])
     if outcome is :accepted | :unknown(_, _) { may_have_changed = true }
 
@@ -129,12 +129,12 @@ fn read_back(api: Firewall, outcome: Outcome, expected: [Rule], settle: Duration
   match outcome {
     :accepted => read_when_settled(api, expected, settle)
     :unknown(why, wait) => {
-      Console.print("The reply was lost ({why}). Rereading the list for up to {settle}.")
+      output.note("The reply was lost ({why}). Rereading the list for up to {settle}.")
       _ = tasks.sleep(wait)
       read_when_settled(api, expected, settle)
     }
     :not_now(why, wait) => {
-      Console.print("The firewall didn't take the step ({why}). Rereading the list in {wait}.")
+      output.note("The firewall didn't take the step ({why}). Rereading the list in {wait}.")
       _ = tasks.sleep(wait)
       api.read()
     }
