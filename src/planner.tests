@@ -1,5 +1,5 @@
 import random
-import ./examples { SmallPort, SmallRule, rule, small_rules, to_port }
+import ./examples { SmallPort, SmallRule, rule, sample, small_rules, to_port }
 import ./policy { Action, treatment }
 
 // Each of these rules allows one port, and has a sample.
@@ -165,6 +165,28 @@ test "a sample that's meant to change doesn't get its new treatment from a rule 
   }
 }
 
+// `x` and `y` need both free places at once, so `n1` and `n2` have to go in last. They match port
+// 80, whose treatment the first step changes. The edits have too many orders to try them all.
+test "a rerun can finish, though it has more samples to protect than the run that stopped" {
+  edited = List.filled_by(16, at => at + 1)
+  original = [rule("guest allow tcp any any 79")] + allowing(edited + [101, 102])
+  desired = [
+    rule("n1 allow tcp any any 80-81"),
+    rule("n2 allow tcp any any 80-82"),
+    rule("guest allow tcp any any 79-80"),
+  ]
+    + edited.map(port => rule("p{port} allow any any any {port}"))
+    + [rule("x allow tcp 192.0.2.1 any 101-102"), rule("y allow tcp 192.0.2.2 any 101-102")]
+  samples = (edited + [79, 80, 101, 102]).map(port => to_port(port))
+    + [101, 102].map(port => sample("tcp 192.0.2.2 10.0.0.5 {port}"))
+
+  goal = Goal { original, desired, samples, default: :deny, max_rules: desired.size }
+  found = plan(goal, original) else panic("no plan")
+  for live in lists_on_the_way(original, found.steps) {
+    expect plan(Goal { ..goal, original: live }, live) is not none
+  }
+}
+
 type Spare = Size where it <= 2
 
 test "with little room, a plan keeps the samples and the limit, and can be finished later" (
@@ -211,8 +233,8 @@ fn check_tight_plan(
 
   lists = lists_on_the_way(original, found.steps)
   expect lists.last() == desired
-  for sample in samples {
-    var seen = lists.map(rules => treatment(rules, default, sample))
+  for connection in samples {
+    var seen = lists.map(rules => treatment(rules, default, connection))
     seen.dedup()
     expect seen.size <= 2
   }
