@@ -242,6 +242,10 @@ fn check_tight_plan(
   for live in lists {
     expect live.size <= max_rules and Set.of(live.map(rule => rule.name)).size == live.size
     expect kept.all(s => treatment(live, default, s) == treatment(original, default, s))
-    expect plan(Goal { ..goal, original: live }, live) is not none
+
+    // A rerun searches just as this run would. In a long list, another order could use up its
+    // tries.
+    rerun = plan(Goal { ..goal, original: live }, live)
+    expect rerun is not none and rerun == plan(goal, live)
   }
 }
