@@ -21,7 +21,7 @@ type Move =
   | remove_stand_in_early
 
 // A sample's desired treatment, and the rows that match it, from the top.
-type Watched { wanted: Action, is_changing: Bool, rows: List<Size> }
+type Watched { wanted: Action, rows: List<Size> }
 
 type Search {
   goal: read Goal,
@@ -60,10 +60,9 @@ fn Search.new(goal: Goal, rows: [Row]) -> Search {
   var watched = List<Watched>(), watched_by_row = List.filled(rows.size, List<Size>())
   for sample in goal.samples {
     wanted = treatment(goal.desired, goal.default, sample)
-    is_changing = treatment(goal.original, goal.default, sample) != wanted
     matching = rows_where(rows, row => row.rule.matches(sample))
     for row in matching { watched_by_row[row].push(watched.size) }
-    watched.push(Watched { wanted, is_changing, rows: matching })
+    watched.push(Watched { wanted, rows: matching })
   }
 
   Search {
@@ -146,12 +145,19 @@ fn Search.move_for(self, row: Size) -> Move? {
   }
 }
 
+// A rule that can take a sample over from a leaving one may get its place back. This goes by the
+// list as it is, and not as the run found it, so that a rerun makes the same choices.
 fn Search.addition(self, row: Size) -> Move {
-  if @watched_by_row[row].all(at => @watched[at].is_changing) {
-    :add_other
-  } else {
+  if @watched_by_row[row].any(at => @relies_on_leaving_rule(@watched[at])) {
     :add_for_sample
+  } else {
+    :add_other
   }
+}
+
+fn Search.relies_on_leaving_rule(self, sample: Watched) -> Bool {
+  deciding = sample.rows.first_where(row => @is_live[row]) else return false
+  @rows[deciding].role is :leaving and @rows[deciding].rule.action == sample.wanted
 }
 
 fn Search.is_name_taken(self, row: Size) -> Bool {
