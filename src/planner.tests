@@ -249,3 +249,13 @@ fn check_tight_plan(
     expect rerun is not none and rerun == plan(goal, live)
   }
 }
+
+// ## Rules in mapped form
+// A firewall may apply a rule for ::ffff:192.0.2.1 to 192.0.2.1, or to nothing.
+
+test "in a full list, a rule that has a sample's address in mapped form isn't taken out" {
+  mapped = rule("m allow tcp ::ffff:192.0.2.1 any 3")
+  goal = with_limit(3, allowing([1, 2]) + [mapped], [mapped] + allowing([1, 2]))
+  connection = sample("tcp {each("::ffff:192.0.2.1", "192.0.2.1")} 10.0.0.5 3")
+  expect outline(Goal { ..goal, samples: [connection] }) == "no plan"
+}
