@@ -259,3 +259,34 @@ test "in a full list, a rule that has a sample's address in mapped form isn't ta
   connection = sample("tcp {each("::ffff:192.0.2.1", "192.0.2.1")} 10.0.0.5 3")
   expect outline(Goal { ..goal, samples: [connection] }) == "no plan"
 }
+
+test "with little room, the samples are kept however the firewall reads a mapped rule" (
+  seed: u64,
+  spare: Spare,
+  default: Action,
+) {
+  var rng = random.new(seed), pool = List<Rule>()
+  for number in 0..2 + rng.below(6) {
+    ends = ["any any", "::ffff:192.0.2.1 any", "any ::ffff:10.0.0.5"][rng.below(3)]
+    text = "r{number} {Action.all[rng.below(2)].name} tcp {ends} {1 + rng.below(3)}"
+    pool.push(rule(text))
+  }
+
+  original = copy pool[rng.below(2)..]
+  rng.shuffle(edit pool)
+  desired = pool[rng.below(2)..]
+  goal = Goal { ..with_limit(max(original.size, desired.size) + spare, original, desired), default }
+  found = plan(goal, original) else return
+
+  // Each of these addresses is the samples' own, so to apply it is to match them all.
+  as_written = lists_on_the_way(original, found.steps)
+  applied =
+    as_written.map(rules => rules.map(one => Rule { ..one, source: :any, destination: :any }))
+  for lists in [as_written, applied] {
+    for connection in goal.samples {
+      var seen = lists.map(rules => treatment(rules, default, connection))
+      seen.dedup()
+      expect seen.size <= 2
+    }
+  }
+}
