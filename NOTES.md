@@ -11,9 +11,9 @@
 - **How late can a call with a lost reply take effect?** The spec doesn't say, and repeating a
   removal that then lands twice would remove a second rule. We suppose 60 seconds, which `--settle`
   changes.
-- **What does a rule for ::ffff:10.0.0.1 match?** We take it as an IPv6 network, and a sample with
-  that address as IPv4, so it matches no sample. If the firewall applies such a rule to 10.0.0.1, a
-  plan for a nearly full list could cut that host off. Writing the rule as 10.0.0.1 avoids the
+- **What does a rule for ::ffff:10.0.0.1 match?** A firewall may apply it to 10.0.0.1, or to
+  nothing, so a plan has to keep the samples either way. In listing the samples that change, and in
+  judging someone else's edit, we take it to match nothing. Writing the rule as 10.0.0.1 avoids the
   doubt.
 
 ## Rules that must always hold

@@ -260,6 +260,13 @@ test "in a full list, a rule that has a sample's address in mapped form isn't ta
   expect outline(Goal { ..goal, samples: [connection] }) == "no plan"
 }
 
+test "with one free place, mapped rules move like any others" {
+  mapped = [3, 4].map(port => rule("m{port} allow tcp ::ffff:192.0.2.0/120 any {port}"))
+  goal = with_limit(6, allowing([1, 2, 5]) + mapped, mapped + allowing([1, 2, 5]))
+  expect outline(goal)
+    == "+reorder-tmp-1@0 -m3@4 +m3@0 -reorder-tmp-1@1 +reorder-tmp-2@1 -m4@5 +m4@1 -reorder-tmp-2@2"
+}
+
 test "with little room, the samples are kept however the firewall reads a mapped rule" (
   seed: u64,
   spare: Spare,

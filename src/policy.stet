@@ -123,6 +123,18 @@ pub fn Rule.matches(self, sample: Sample) -> Bool {
     and @destination.includes(sample.destination)
 }
 
+// Also true where it depends on the firewall: some apply a rule for ::ffff:10.0.0.1 to 10.0.0.1.
+pub fn Rule.may_match(self, sample: Sample) -> Bool {
+  includes_protocol(@protocol, sample.protocol)
+    and @ports.includes(sample.port)
+    and @source.may_include(sample.source)
+    and @destination.may_include(sample.destination)
+}
+
+fn Addresses.may_include(self, address: addr.Addr) -> Bool {
+  if self is :within(network) { network.contains(address) } else { true }
+}
+
 // The firewall uses the first rule that matches, and its default action if none does.
 pub spec fn first_match(rules: [Rule], default: Action, sample: Sample) -> Action {
   if rules.size == 0 { return default }

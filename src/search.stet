@@ -3,7 +3,7 @@
 // which rows are live, and it may miss an order that exists.
 import splitmix
 import ./layout { Row }
-import ./policy { Action, treatment }
+import ./policy { Action, Sample }
 import ./safety { Goal }
 
 // The number of orders grows exponentially, so the search gives up after this many dead ends.
@@ -59,10 +59,12 @@ pub fn find_order(goal: Goal, rows: [Row]) -> List<Size>? {
 fn Search.new(goal: Goal, rows: [Row]) -> Search {
   var watched = List<Watched>(), watched_by_row = List.filled(rows.size, List<Size>())
   for sample in goal.samples {
-    wanted = treatment(goal.desired, goal.default, sample)
-    matching = rows_where(rows, row => row.rule.matches(sample))
-    for row in matching { watched_by_row[row].push(watched.size) }
-    watched.push(Watched { wanted, rows: matching })
+    for matching in ways_to_match(rows, sample) {
+      deciding = matching.first_where(row => rows[row].role is :staying | :arriving)
+      wanted = if deciding is some(row) { rows[row].rule.action } else { goal.default }
+      for row in matching { watched_by_row[row].push(watched.size) }
+      watched.push(Watched { wanted, rows: matching })
+    }
   }
 
   Search {
@@ -75,6 +77,14 @@ fn Search.new(goal: Goal, rows: [Row]) -> Search {
     is_live: rows.map(row => row.starts_live),
     live_count: rows.count(row => row.starts_live),
   }
+}
+
+// The rows that match the sample. If that depends on how the firewall reads a rule in mapped form,
+// there are two answers, and the order has to suit both.
+fn ways_to_match(rows: [Row], sample: Sample) -> List<List<Size>> {
+  possible = rows_where(rows, row => row.rule.may_match(sample))
+  certain = possible.filter(row => rows[row].rule.matches(sample))
+  if certain == possible { [certain] } else { [certain, possible] }
 }
 
 fn rows_where(rows: [Row], is_chosen: fn(Row) -> Bool) -> List<Size> {
