@@ -530,6 +530,18 @@ test "when someone else changes a protected sample's treatment, it stops" {
   })
 }
 
+test "someone else's edit doesn't get an accepted step sent again" {
+  with_firewall(() => {
+    Peers.mishaps[2] = :answer_only(FakeResponse { status: 202 })
+    process = start_command("rules.json samples.json")
+    wait(5s)
+    Peers.rules.insert(0, rule("ntp allow udp any any 123"))
+
+    exit_code = process.wait_for_exit(2m)
+    expect Peers.writes == 3 and exit_code == 4
+  })
+}
+
 test "it doesn't fight another editor forever" {
   with_firewall(() => {
     for n in 0..20 {
