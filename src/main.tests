@@ -530,15 +530,28 @@ test "when someone else changes a protected sample's treatment, it stops" {
   })
 }
 
-test "someone else's edit doesn't get an accepted step sent again" {
+test "after someone else's edit, it goes on from an accepted step only if that step shows" {
   with_firewall(() => {
-    Peers.mishaps[2] = :answer_only(FakeResponse { status: 202 })
+    step = each(0..6)
+    lands = each(false, true)
+    accepted = FakeResponse { status: 202 }
+    Peers.mishaps[step] = if lands {
+      :answer_then_land(accepted, 10s)
+    } else {
+      :answer_only(accepted)
+    }
+
     process = start_command("rules.json samples.json")
     wait(5s)
-    Peers.rules.insert(0, rule("ntp allow udp any any 123"))
+    Peers.rules.push(rule("ntp allow udp any any 123"))
 
     exit_code = process.wait_for_exit(2m)
-    expect Peers.writes == 3 and exit_code == 4
+    if lands {
+      expect exit_code == 0 and Peers.rules == new_rules() and Peers.writes == 7
+    } else {
+      expect Peers.writes == step + 1 and exit_code == 4
+      expect process.stderr().contains("accepted the step")
+    }
   })
 }
 
