@@ -40,7 +40,8 @@
   times.
 - Only a 4xx shows that a step that was sent wasn't taken. A 5xx, even with Retry-After, a redirect,
   a 408 or a 499 counts as a lost reply, and the settle time starts after any Retry-After.
-- A step that the firewall accepted is never sent again. If it doesn't show in time, the run stops.
+- A step that the firewall accepted is never sent again. If it doesn't show in time, the run stops,
+  unless someone else has made the list match the file.
 - If the output can't be written, as after `| head`, the run waits for the step that's on its way,
   and sends no other. It still exits with 0 if that step was the last.
 - A run that stops doesn't undo its steps. It exits with 4 once it has read a list that differs from

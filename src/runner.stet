@@ -99,12 +99,19 @@ pub fn carry_out(api: Firewall, goal: Goal, start: Listing, planned: [Step], set
       if seen.rules != start.rules { may_have_changed = true }
       if seen.default != goal.default { fail error.other("someone changed the default action") }
 
+      // The firewall has promised this change, so it could still land on top of any other step.
+      if outcome is :accepted
+          and seen.rules != goal.desired
+          and is_missing(steps[0], live.rules, seen.rules) {
+        fail error.other("the firewall accepted the step, but it isn't in the list after {settle}")
+      }
+
       if seen.rules == expected {
         _ = steps.remove(0)
         setbacks.failed_tries = 0
         if outcome is not :accepted { output.print_replan("The step took effect", steps) }
       } else if seen.rules == live.rules {
-        setbacks.count_failed_try(outcome, settle)
+        setbacks.count_failed_try()
         output.print_replan("The step didn't take effect", steps)
       } else {
         setbacks.count_outside_edit()
@@ -167,12 +174,12 @@ spec fn has_waited(time: Duration) -> Bool {
   any now() returned began { last now() returned ended and ended >= began + time }
 }
 
-fn Setbacks.count_failed_try(edit self, outcome: Outcome, settle: Duration) {
-  // The firewall has promised this change, so sending it again could make it twice.
-  if outcome is :accepted {
-    fail error.other("the firewall accepted the step, but it isn't in the list after {settle}")
-  }
+// This goes by the step's own rule, since someone else may have changed the others.
+fn is_missing(step: Step, before: [Rule], after: [Rule]) -> Bool {
+  after.count(rule => rule == step.rule) == before.count(rule => rule == step.rule)
+}
 
+fn Setbacks.count_failed_try(edit self) {
   @failed_tries += 1
   if @failed_tries == max_tries_per_step {
     fail error.other("the step didn't take effect in {max_tries_per_step} tries")
