@@ -555,6 +555,17 @@ test "after someone else's edit, it goes on from an accepted step only if that s
   })
 }
 
+test "a new plan's first step has ten tries of its own" {
+  with_firewall(() => {
+    for write in 0..=10 {
+      Peers.mishaps[write] = :answer_only(FakeResponse { status: 429 })
+    }
+
+    Peers.mishaps[9] = :then_outside_edit(rule("ntp allow udp any any 123"))
+    expect reorder().exit_code == 0
+  })
+}
+
 test "it doesn't fight another editor forever" {
   with_firewall(() => {
     for n in 0..20 {
