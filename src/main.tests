@@ -557,12 +557,15 @@ test "after someone else's edit, it goes on from an accepted step only if that s
 
 test "a new plan's first step has ten tries of its own" {
   with_firewall(() => {
-    for write in 0..=10 {
+    before = each(0..=9)
+    after = each(1, 9, 10)
+    for write in 0..=before + after {
       Peers.mishaps[write] = :answer_only(FakeResponse { status: 429 })
     }
 
-    Peers.mishaps[9] = :then_outside_edit(rule("ntp allow udp any any 123"))
-    expect reorder().exit_code == 0
+    Peers.mishaps[before] = :then_outside_edit(rule("ntp allow udp any any 123"))
+    expect reorder().exit_code == if after < 10 { 0 } else { 4 }
+    expect Peers.writes == before + after + Peers.changes.size
   })
 }
 
