@@ -120,6 +120,7 @@ pub fn carry_out(api: Firewall, goal: Goal, start: Listing, planned: [Step], set
         )
         output.print_new_plan(plan)
         steps = plan.steps
+        setbacks.failed_tries = 0
       }
 
       live = seen
