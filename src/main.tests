@@ -357,7 +357,7 @@ test "after a 503 whose step landed, a refusal doesn't say that nothing was chan
   })
 }
 
-test "it waits as long as the firewall asks" {
+test "it waits as long as the firewall asks, and says so" {
   with_firewall(() => {
     Peers.mishaps[0] = each(
       :answer_only(retry_after(90, status: 429)),
@@ -365,7 +365,9 @@ test "it waits as long as the firewall asks" {
       :answer_then_land(retry_after(90, status: 503), 0s),
     )
     began = Clock.now()
-    expect reorder().exit_code == 0 and Clock.now() - began >= 90s
+    run = reorder()
+    expect run.exit_code == 0 and Clock.now() - began >= 90s
+    expect run.stdout.contains("Rereading the list in {90s}")
   })
 }
 
