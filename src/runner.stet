@@ -137,7 +137,8 @@ fn read_back(api: Firewall, outcome: Outcome, expected: [Rule], settle: Duration
   match outcome {
     :accepted => read_when_settled(api, expected, settle)
     :unknown(why, wait) => {
-      output.note("The reply was lost ({why}). Rereading the list for up to {settle}.")
+      delay = if wait > 0s { " in {wait}," } else { "" }
+      output.note("The reply was lost ({why}). Rereading the list{delay} for up to {settle}.")
       _ = tasks.sleep(wait)
       read_when_settled(api, expected, settle)
     }
