@@ -15,6 +15,13 @@
   nothing, so a plan has to keep the samples either way. In listing the samples that change, and in
   judging someone else's edit, we take it to match nothing. Writing the rule as 10.0.0.1 avoids the
   doubt.
+- **How hard should it look for a plan in a full firewall?** It chooses which rules move without
+  looking at the samples. So with no free place, it may refuse to swap a sampled rule with the
+  unsampled one below it, though moving that one would be safe. Trying other choices would find
+  more plans, and take more unsampled rules out for a while.
+- **What if the firewall's limit changes during a run?** The run keeps the limit that it first
+  read. If that's lowered, it stops at an insertion that's refused, and a rerun plans for the new
+  limit. It could replan at once instead.
 
 ## Rules that must always hold
 1. A sample that the old and new lists treat alike gets that treatment at every step.

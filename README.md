@@ -83,12 +83,12 @@ Proved of the plan:
   than the file has rules.
 - A rule matches a connection exactly when the protocol fits, the port is in its range, and each
   address is of its network's family and has its prefix. That's for valid networks, and reading one
-  from text is proved to give no others.
+  from text is proved to give no others. A sample's ::ffff:10.0.0.1 counts as 10.0.0.1.
 
 Proved of a run:
 - No step is sent in a dry run, or before a safe plan has been found.
-- The list is read again between any two steps, and each step is printed before it's sent, as at
-  most one HTTP call.
+- The list is read again between any two steps. A step is only sent once its line has been written
+  to the output, and as at most one HTTP call.
 - Unless a step got a 4xx or never left, the run neither sends another nor returns until the list
   shows that step or the settle time is up.
 - Outside a dry run, it only succeeds once the list that was last read equals the file's, in order.
@@ -100,10 +100,13 @@ Only tested:
   wording of what's printed.
 - That less room is enough: a free place for each rule that's new, edited or moved, and one more.
   Over about 500 differences, more rules may be moved than need be.
-- The search in a nearly full firewall, which may miss a plan that exists.
+- The search in a nearly full firewall, which may miss a plan that exists, and that its plans also
+  suit a firewall that applies a rule for ::ffff:10.0.0.1 to 10.0.0.1.
+- That a step is judged by a list read after its wait, and that an accepted one is never sent again.
 - That the list last read is still the live one. That rests on `If-Match`, or else on changes
   landing within the settle time. It's simulated with lost replies, late changes, kills and two runs
   at once.
 - That another run finishes one that stopped.
 - Size. A plan to reverse 5,000 rules with 5,000 samples takes about 4 s, or 18 s with only one
-  place free.
+  place free. The search slows as more rules match each sample: in a full firewall, 1,000 rules
+  that all match 1,000 samples take about 20 s.
