@@ -109,4 +109,4 @@ Only tested:
 - That another run finishes one that stopped.
 - Size. A plan to reverse 5,000 rules with 5,000 samples takes about 4 s, or 18 s with only one
   place free. The search slows as more rules match each sample: in a full firewall, 1,000 rules
-  that all match 1,000 samples take about 20 s.
+  that all match 1,000 samples take about 6 s.
