@@ -45,7 +45,8 @@ shared type FakeFirewall {
   // What goes wrong with a write, by its number from 0.
   mishaps: Map<Int, Mishap> = Map(),
   late_write: (Moment, Write)? = none,
-  // How both lists treat the first three samples.
+  // The samples that both lists treat alike, and how.
+  watched: List<Sample> = samples()[..3],
   kept: List<Action> = [:allow, :allow, :deny],
 }
 
@@ -146,10 +147,10 @@ fn FakeFirewall.remove(edit self, position: Int) -> FakeResponse {
   @record("remove {position} {removed.name}")
 }
 
-// After every change, the three samples that both lists treat alike still get that treatment.
+// After every change, the samples that both lists treat alike still get that treatment.
 fn FakeFirewall.record(edit self, change: Str) -> FakeResponse {
   @changes.push(change)
-  expect samples()[..3].map(one => treatment(@rules, :deny, one)) == @kept
+  expect @watched.map(one => treatment(@rules, :deny, one)) == @kept
   FakeResponse { status: 204 }
 }
 
@@ -631,5 +632,38 @@ test "with ETags, two people can run it at once" {
 
     set_peer("firewall", :ok)
     expect reorder().exit_code == 0 and Peers.changes == planned_changes
+  })
+}
+
+// ## A firewall with no strong ETag
+
+// Each of these rules allows one port from anywhere. The only sample needs ssh.
+fn open_ssh() -> Rule { rule("ssh allow tcp any any 22") }
+fn open_web() -> Rule { rule("web allow tcp any any 443") }
+
+fn start_from_ftp_ssh_web(desired: [Rule]) {
+  admin = samples()[1]
+  Peers.rules = [ftp(), open_ssh(), open_web()]
+  Peers.watched = [admin]
+  Peers.kept = [:allow]
+  write_file("rules.json", json.encode(desired))
+  write_file("samples.json", json.encode([admin]))
+}
+
+test "with no strong ETag, an edit just before a step or a late removal can't take out ssh" {
+  with_firewall(() => {
+    start_from_ftp_ssh_web([open_ssh(), open_web()])
+    Peers.etags = each(:absent, :weak)
+    if each(true, false) {
+      Peers.rules.swap(0, 1)
+      Peers.mishaps[0] = :outside_edit_first(dns())
+    } else {
+      Peers.mishaps[0] = :answer_then_land(FakeResponse { status: 504 }, 90s)
+    }
+
+    run = run_command("rules.json samples.json")
+    wait(90s)
+    Peers.land_late_write()
+    expect Peers.rules.has(open_ssh()) and run.exit_code == 3
   })
 }
