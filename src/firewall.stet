@@ -53,6 +53,10 @@ pub fn Firewall.change(self, seen: Listing, step: Step) -> Outcome {
   // The HTTP client never repeats a step by itself.
   claim Http.send.calls.size <= 1
 
+  claim before web.Client.send(_, _, call) {
+    if seen.etag is some(etag) { call.headers.has(("if-match", etag)) }
+  }
+
   // A step only counts as not taken if it never left, or got a 4xx.
   claim if result is :not_now(_, _) | :refused(_) {
     last web.Client.send returned sent

@@ -51,6 +51,9 @@ fn run(options: Options) {
   // Nothing is changed without a safe plan, or in a dry run.
   claim before Firewall.change(_, _, _) { not options.dry_run and planner.plan returned some(_) }
 
+  // Only a strong ETag keeps a step from landing on another list than it was checked against.
+  claim before Firewall.change(_, seen, _) { seen.etag is not none }
+
   // The goal is made of the two files and the list that was read.
   claim before runner.carry_out(_, goal, start, _, settle) {
     last Firewall.read returned start

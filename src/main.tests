@@ -42,6 +42,10 @@ shared type FakeFirewall {
   reads_to_fail: Int = 0,
   default: Text = "deny",
   etags: Etags = :absent,
+  reads: Int = 0,
+  // Reads that come with another kind of ETag, by their number from 0.
+  odd_etags: Map<Int, Etags> = Map(),
+  unguarded_writes: Int = 0,  // those with no If-Match
   // What goes wrong with a write, by its number from 0.
   mishaps: Map<Int, Mishap> = Map(),
   late_write: (Moment, Write)? = none,
@@ -71,13 +75,16 @@ FakeFirewall is Peers {
     @land_late_write()
     if request.route == ["GET", "rules"] {
       expect request.header("cache-control") == "no-cache"  // A cached list has stale positions.
-      if @reads_to_fail == 0 { return @listing() }
+      etags = @odd_etags.get(@reads) else @etags
+      @reads += 1
+      if @reads_to_fail == 0 { return @listing(etags) }
       @reads_to_fail -= 1
       return FakeResponse { status: 500 }
     }
 
     mishap = @mishaps.swap_remove(@writes)
     @writes += 1
+    if request.header("if-match") is none { @unguarded_writes += 1 }
     if mishap is some(:answer_only(answer)) { return answer }
     if mishap is some(:outside_edit_first(added)) { @rules.insert(0, added) }
     if request.header("if-match") is some(etag) and (@etags != :strong or etag != @etag()) {
@@ -120,10 +127,10 @@ fn FakeFirewall.land_late_write(edit self) {
 
 fn FakeFirewall.etag(self) -> Text { "\"{@changes.size}-{@rules.size}\"" }
 
-fn FakeFirewall.listing(self) -> FakeResponse {
+fn FakeFirewall.listing(self, etags: Etags) -> FakeResponse {
   limit = if @max_rules is some(n) { ",\"max_rules\":{n}" } else { "" }
   FakeResponse {
-    headers: match @etags {
+    headers: match etags {
       :absent => []
       :weak => [("etag", "W/{@etag()}")]
       :strong => [("etag", @etag())]
@@ -665,5 +672,21 @@ test "with no strong ETag, an edit just before a step or a late removal can't ta
     wait(90s)
     Peers.land_late_write()
     expect Peers.rules.has(open_ssh()) and run.exit_code == 3
+  })
+}
+
+test "whichever reads have a strong ETag, the run goes just as far as they do" {
+  with_firewall(() => {
+    guarded = each(0..=6)
+    Peers.etags = :strong
+    Peers.odd_etags[guarded] = each(:absent, :weak)
+    run = run_command("rules.json samples.json")
+    expect Peers.unguarded_writes == 0 and Peers.changes == planned_changes[..guarded]
+    expect run.stdout.count("\ninsert ") + run.stdout.count("\nremove ") == guarded
+    expect run.exit_code == match guarded {
+      0 => 3
+      6 => 0
+      else => 4
+    }
   })
 }
