@@ -27,13 +27,16 @@
 1. A sample that the old and new lists treat alike gets that treatment at every step.
 2. When the command says that it's done, the firewall's list matches the file exactly, in order.
 3. If no safe plan is found, nothing is changed.
-4. A lost reply never makes a change happen twice, or at a position that has shifted.
+4. A lost reply never makes a change happen twice, or at a position that has shifted. With
+   `--allow-no-etag`, this and rules 1 and 7 are subject to the risks that README.md gives.
 5. Every step that's sent to the firewall is printed.
 6. A run that stops partway can be finished by running it again.
 7. Unless the warning about room has been printed, no step takes the file's treatment away from any
    connection, sampled or not.
 8. "Nothing was changed" is only said if no step could have been taken, and no list that was read
    differs from the old one.
+9. Unless `--allow-no-etag` is given, every step sent carries, in If-Match, the strong ETag of the
+   list that it was checked against.
 
 ## Other rules
 - The old list is the one that the run first read, however often it replans.
@@ -42,6 +45,8 @@
 - A rule that someone else adds during a run is removed, like any other that isn't in the file. But
   the run stops if their edit changes a protected sample's treatment or the default action, and at
   their tenth edit.
+- An ETag is strong unless it's blank, is `*`, or begins with `W/` or `w/`. It needn't be in quotes.
+  None is needed to find that the list matches the file, or that there's no safe plan.
 - A step is tried up to 10 times after a lost reply, a 5xx, a 408, a 409, a 412 or a 429, and is
   printed each time. Retry-After is obeyed. Any other refusal stops the run. A read is tried 6
   times.

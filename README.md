@@ -31,12 +31,21 @@ then replans.
 | 0 | The list matches the file, or a dry run found a plan. |
 | 1 | No safe plan was found. Nothing was changed. |
 | 2 | A file, an option or a setting is wrong. Nothing was changed. |
-| 3 | The firewall couldn't be read or reached, or turned the first step away with a 4xx, or the output couldn't be written. Nothing was changed. |
+| 3 | The firewall couldn't be read or reached, or sent no strong ETag, or turned the first step away with a 4xx, or the output couldn't be written. Nothing was changed. |
 | 4 | It stopped partway, and may have left temporary rules. Run it again to finish. |
 
-**If the firewall sends no ETag,** let only one person edit it at a time, and after killing a run,
-wait out the settle time before the next. Nothing else can stop a position from shifting between a
-read and a step.
+**A step is only sent if its list came with a strong ETag,** since nothing else can stop a position
+from shifting between a read and a step. Otherwise the run stops before that step, and a dry run
+says that it would. A weak ETag counts as none.
+
+`--allow-no-etag` sends such steps anyway, and still uses a strong ETag whenever one comes. A step
+may then remove the wrong rule or insert at the wrong place, and so cut off even a sample:
+- if someone else edits the list between a read and the step, or
+- if a step lands after the settle time, which may be after the command has exited with 0.
+
+The command can't tell when either will happen. So with that option, let only one person edit at a
+time, give `--settle` the firewall's longest delay, and after killing a run, wait that long before
+the next.
 
 ## The files
 Both are JSON lists, as in demo/. Every field is required, except that an icmp sample has no port.
@@ -87,6 +96,9 @@ Proved of the plan:
 
 Proved of a run:
 - No step is sent in a dry run, or before a safe plan has been found.
+- Without `--allow-no-etag`, a step is only sent if the list that it was checked against has a
+  strong ETag. With or without it, the call has that list's strong ETag, if any, in `If-Match`.
+  Taking the ETag from the firewall's reply is only tested.
 - The list is read again between any two steps. A step is only sent once its line has been written
   to the output, and as at most one HTTP call.
 - Unless a step got a 4xx or never left, the run neither sends another nor returns until the list
@@ -96,16 +108,16 @@ Proved of a run:
   and every list that it read had the same rules.
 
 Only tested:
-- Reading the files and the firewall's list, what's in each HTTP call, the exit codes and the
-  wording of what's printed.
+- Reading the files and the firewall's list, the rest of each HTTP call, the exit codes and
+  the wording of what's printed.
 - That less room is enough: a free place for each rule that's new, edited or moved, and one more.
   Over about 500 differences, more rules may be moved than need be.
 - The search in a nearly full firewall, which may miss a plan that exists, and that its plans also
   suit a firewall that applies a rule for ::ffff:10.0.0.1 to 10.0.0.1.
 - That a step is judged by a list read after its wait, and that an accepted one is never sent again.
-- That the list last read is still the live one. That rests on `If-Match`, or else on changes
-  landing within the settle time. It's simulated with lost replies, late changes, kills and two runs
-  at once.
+- That the list last read is still the live one. That rests on the firewall obeying
+  `If-Match`, or with `--allow-no-etag` on changes landing within the settle time. It's simulated
+  with lost replies, late changes, kills and two runs at once.
 - That another run finishes one that stopped.
 - Size. A plan to reverse 5,000 rules with 5,000 samples takes about 4 s, or 18 s with only one
   place free. The search slows as more rules match each sample: in a full firewall, 1,000 rules

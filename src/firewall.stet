@@ -10,8 +10,12 @@ const usual_wait = 1s
 
 pub type Firewall { api: web.Client }
 
+// A weak tag never satisfies If-Match, and a blank one or * doesn't name any one list.
+pub type StrongEtag = Text
+  where not it.is_blank() and it != "*" and not it.starts_with("W/") and not it.starts_with("w/")
+
 // The firewall's list at one moment.
-pub data Listing { rules: List<Rule>, default: Action, max_rules: Size?, etag: Text? = none }
+pub data Listing { rules: List<Rule>, default: Action, max_rules: Size?, etag: StrongEtag? = none }
 
 Listing is Json { skip etag }
 
@@ -31,12 +35,8 @@ pub fn Firewall.read(self) -> Listing {
     fail error.other("the firewall's list isn't in the expected form: {e}")
   }
 
-  // A weak tag never satisfies If-Match, so it's as good as none.
-  if response.header("etag") is some(etag) and not etag.starts_with("W/") {
-    return Listing { ..listing, etag }
-  }
-
-  listing
+  tag = response.header("etag") else return listing
+  Listing { ..listing, etag: StrongEtag.of(tag) }
 }
 
 // What's known of a change once its call has ended. `unknown` may still take effect later. `wait`

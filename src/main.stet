@@ -1,4 +1,4 @@
-// reorder RULES SAMPLES [--dry-run] [--settle TIME]
+// reorder RULES SAMPLES [--dry-run] [--settle TIME] [--allow-no-etag]
 //
 // Changes a live firewall's list to the one in RULES, a rule at a time, without
 // disturbing the connections in SAMPLES. FIREWALL_URL and FIREWALL_TOKEN say how to reach it.
@@ -21,6 +21,7 @@ data Options {
   samples: cli.File,     // the connections that matter, in JSON
   dry_run: Bool,         // print the plan, and change nothing
   settle: Settle = 60s,  // the longest that a change may take to show, if its reply is lost
+  allow_no_etag: Bool,   // send steps with no strong ETag, though one may then hit the wrong rule
 }
 
 type Settle = Duration where it > 0s, "must be more than 0s"
@@ -52,10 +53,10 @@ fn run(options: Options) {
   claim before Firewall.change(_, _, _) { not options.dry_run and planner.plan returned some(_) }
 
   // Only a strong ETag keeps a step from landing on another list than it was checked against.
-  claim before Firewall.change(_, seen, _) { seen.etag is not none }
+  claim before Firewall.change(_, seen, _) { seen.etag is not none or options.allow_no_etag }
 
   // The goal is made of the two files and the list that was read.
-  claim before runner.carry_out(_, goal, start, _, settle) {
+  claim before runner.carry_out(_, goal, start, _, settle, _) {
     last Firewall.read returned start
       and goal.original == start.rules
       and goal.default == start.default
@@ -66,7 +67,7 @@ fn run(options: Options) {
   }
 
   // Unless the user has been warned, the plan protects every connection.
-  claim before runner.carry_out(_, goal, start, steps, _) {
+  claim before runner.carry_out(_, goal, start, steps, _, _) {
     output.warn_short_of_room returned _ or is_harmless_plan(goal, start.rules, steps)
   }
 
@@ -119,13 +120,17 @@ fn run(options: Options) {
     output.print_plan_summary(plan)
     if options.dry_run {
       for step in plan.steps { output.print_step(goal, step) }
+      if not plan.steps.is_empty() and not runner.may_step_from(live, options.allow_no_etag) {
+        output.print("The firewall sent no strong ETag, so a real run needs --allow-no-etag.")
+      }
+
       return output.print("This was a dry run, so nothing was changed.")
     }
   } catch e {
     fail Failure { cause: :unchanged, reason: "{e}" }
   }
 
-  runner.carry_out(api, goal, live, plan.steps, options.settle) catch e {
+  runner.carry_out(api, goal, live, plan.steps, options.settle, options.allow_no_etag) catch e {
     fail Failure { cause: if e.may_have_changed { :partway } else { :unchanged }, reason: e.reason }
   }
 

@@ -56,7 +56,7 @@ shared type FakeFirewall {
 
 type Write = insert(position: Int, body: Text) | remove(position: Int)
 
-type Etags = absent | weak | strong
+type Etags = absent | weak | lowercase_weak | blank | star | strong
 
 type Mishap =
   | lose_reply
@@ -133,6 +133,9 @@ fn FakeFirewall.listing(self, etags: Etags) -> FakeResponse {
     headers: match etags {
       :absent => []
       :weak => [("etag", "W/{@etag()}")]
+      :lowercase_weak => [("etag", "w/{@etag()}")]
+      :blank => [("etag", "")]
+      :star => [("etag", "*")]
       :strong => [("etag", @etag())]
     },
     body: "\{\"default\":\"{@default}\",\"rules\":{json.encode(@rules)}{limit}\}",
@@ -172,7 +175,13 @@ fn with_firewall(story: fn()) {
   })
 }
 
-fn reorder(options: Str = "") -> CommandResult { run_command("rules.json samples.json {options}") }
+// Most tests have no ETags, since If-Match would hide a step that's sent at the wrong time.
+fn command(options: Str = "") -> Text {
+  consent = if Peers.etags == :strong { "" } else { "--allow-no-etag" }
+  "rules.json samples.json {consent} {options}"
+}
+
+fn reorder(options: Str = "") -> CommandResult { run_command(command(options)) }
 
 fn refusal(exit_code: Int, reason: Str) -> CommandResult {
   CommandResult { exit_code, stderr: "reorder: {reason}. Nothing was changed.\n" }
@@ -411,7 +420,7 @@ test "each step has ten tries of its own" {
 test "if the list can't be reread, the run waits out its last call and stops" {
   with_firewall(() => {
     Peers.mishaps[2] = :answer_only(FakeResponse { status: 0 })
-    process = start_command("rules.json samples.json")
+    process = start_command(command())
     wait(5s)
     set_peer("firewall", :status(401))
     expect process.wait_for_exit(50s) is none
@@ -480,7 +489,7 @@ test "whatever the replies, each step is taken once, and the exit code is true" 
 test "a closed pipe doesn't end the run while a step may still land" {
   with_firewall(() => {
     set_peer_behavior("firewall", Behavior { path: "/rules/5", response: :stall })
-    process = start_command("rules.json samples.json")
+    process = start_command(command())
     wait(1s)
     process.close_output()
     expect process.wait_for_exit(1m) is none
@@ -492,7 +501,7 @@ test "once its output is lost it sends no step, and the exit code is true" {
   with_firewall(() => {
     last = each(0..6)
     Peers.mishaps[last] = :answer_then_land(FakeResponse { status: 504 }, 5s)
-    process = start_command("rules.json samples.json")
+    process = start_command(command())
     wait(2s)
     process.close_output()
     expect process.wait_for_exit(1m) == if last == 5 { 0 } else { 4 }
@@ -502,7 +511,7 @@ test "once its output is lost it sends no step, and the exit code is true" {
 
 test "a plan that can't be printed is a failure, even in a dry run" {
   with_firewall(() => {
-    process = start_command("rules.json samples.json {each("", "--dry-run")}")
+    process = start_command(command(each("", "--dry-run")))
     process.close_output()
     expect process.wait_for_exit(1m) == 3 and Peers.writes == 0
     expect process.stderr().contains("output was lost")
@@ -551,7 +560,7 @@ test "after someone else's edit, it goes on from an accepted step only if that s
       :answer_only(accepted)
     }
 
-    process = start_command("rules.json samples.json")
+    process = start_command(command())
     wait(5s)
     Peers.rules.push(rule("ntp allow udp any any 123"))
 
@@ -679,7 +688,7 @@ test "whichever reads have a strong ETag, the run goes just as far as they do" {
   with_firewall(() => {
     guarded = each(0..=6)
     Peers.etags = :strong
-    Peers.odd_etags[guarded] = each(:absent, :weak)
+    Peers.odd_etags[guarded] = each(:absent, :weak, :lowercase_weak, :blank, :star)
     run = run_command("rules.json samples.json")
     expect Peers.unguarded_writes == 0 and Peers.changes == planned_changes[..guarded]
     expect run.stdout.count("\ninsert ") + run.stdout.count("\nremove ") == guarded
@@ -688,5 +697,80 @@ test "whichever reads have a strong ETag, the run goes just as far as they do" {
       6 => 0
       else => 4
     }
+  })
+}
+
+const no_etag_text = "the firewall sent no strong ETag, so a step needs --allow-no-etag"
+
+test "with no strong ETag, a step needs --allow-no-etag, and a list that matches doesn't" {
+  with_firewall(() => {
+    start_from_ftp_ssh_web([open_ssh(), open_web()])
+    Peers.etags = each(:absent, :weak)
+    expect run_command("rules.json samples.json")
+      == CommandResult { ..refusal(3, no_etag_text), stdout: "Planned 1 step.\n" }
+    expect Peers.writes == 0
+
+    expect run_command("rules.json samples.json --allow-no-etag").exit_code == 0
+    expect run_command("rules.json samples.json").exit_code == 0
+    expect Peers.changes == ["remove 1 ftp"]
+  })
+}
+
+test "a dry run says so just if the real run would be refused" {
+  with_firewall(() => {
+    start_from_ftp_ssh_web([open_ssh(), open_web()])
+    Peers.etags = each(:absent, :weak)
+    plan = "Planned 1 step.\nremove 1 ftp: allow tcp from any to any port 21\n"
+    warning = "The firewall sent no strong ETag, so a real run needs --allow-no-etag.\n"
+    ending = "This was a dry run, so nothing was changed.\n"
+    dry_run = "rules.json samples.json --dry-run"
+    expect run_command(dry_run) == CommandResult { stdout: plan + warning + ending }
+    expect run_command("{dry_run} --allow-no-etag") == CommandResult { stdout: plan + ending }
+
+    write_file("rules.json", json.encode(Peers.rules))
+    expect run_command(dry_run) == CommandResult { stdout: "Planned 0 steps.\n" + ending }
+
+    start_from_ftp_ssh_web([open_ssh(), open_web()])
+    Peers.etags = :strong
+    expect run_command(dry_run) == CommandResult { stdout: plan + ending }
+  })
+}
+
+test "if only the first read has a strong ETag, only the first step is sent" {
+  with_firewall(() => {
+    start_from_ftp_ssh_web([open_ssh()])
+    Peers.etags = :strong
+    for number in 1..9 { Peers.odd_etags[number] = :absent }
+    run = run_command("rules.json samples.json")
+    expect run.exit_code == 4 and run.stderr.contains(no_etag_text)
+    expect Peers.rules == [ftp(), open_ssh()] and Peers.writes == 1 and Peers.unguarded_writes == 0
+  })
+}
+
+test "a step isn't tried again from a list with no strong ETag" {
+  with_firewall(() => {
+    (status, exit_code) = each((429, 3), (504, 4))
+    Peers.etags = :strong
+    for number in 1..20 { Peers.odd_etags[number] = :absent }
+    Peers.mishaps[0] = :answer_only(FakeResponse { status })
+    run = run_command("rules.json samples.json")
+    expect run.exit_code == exit_code and run.stderr.contains(no_etag_text) and Peers.writes == 1
+  })
+}
+
+test "with --allow-no-etag, a strong ETag is still used whenever one comes" {
+  with_firewall(() => {
+    Peers.etags = :strong
+    Peers.odd_etags[each(0..6)] = :absent
+    expect reorder("--allow-no-etag").exit_code == 0
+    expect Peers.changes == planned_changes and Peers.unguarded_writes == 1
+  })
+}
+
+test "no safe plan is exit 1, with no ETag too" {
+  with_firewall(() => {
+    Peers.max_rules = 4
+    write_file("rules.json", json.encode([web(), block(), ssh(), ftp()]))
+    expect run_command("rules.json samples.json").exit_code == 1
   })
 }

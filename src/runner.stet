@@ -17,6 +17,8 @@ const max_outside_edits = 10
 const first_pause = 250ms
 const longest_pause = 15s
 
+const no_etag_reason: LogLine = "the firewall sent no strong ETag, so a step needs --allow-no-etag"
+
 pub data Stopped { reason: LogLine, may_have_changed: Bool }
 
 type Setbacks { failed_tries: Int = 0, outside_edits: Int = 0 }
@@ -32,8 +34,20 @@ spec fn is_each_step_waited_for() -> Bool {
     == Firewall.change.calls.count(call => call.result is some(:accepted | :unknown(_, _)))
 }
 
+// With no ETag, nothing stops a position from shifting between the read and the step.
+pub fn may_step_from(seen: Listing, allow_no_etag: Bool) -> Bool {
+  seen.etag is not none or allow_no_etag
+}
+
 // `settle` is the longest that a change may take to show in the list, once its call has ended.
-pub fn carry_out(api: Firewall, goal: Goal, start: Listing, planned: [Step], settle: Duration) {
+pub fn carry_out(
+  api: Firewall,
+  goal: Goal,
+  start: Listing,
+  planned: [Step],
+  settle: Duration,
+  allow_no_etag: Bool,
+) {
   proved require has_unique_names(goal.desired)
   proved require is_safe_plan(goal, start.rules, planned)
 
@@ -41,6 +55,8 @@ pub fn carry_out(api: Firewall, goal: Goal, start: Listing, planned: [Step], set
   claim before Firewall.change(_, seen, step) {
     fits(goal, seen.rules, step) and is_safe(goal, after_step(seen.rules, step))
   }
+
+  claim before Firewall.change(_, seen, _) { seen.etag is not none or allow_no_etag }
 
   // If the first plan harms no connection, then nor does any step, until a new plan warns of that.
   claim before Firewall.change(_, seen, step) {
@@ -86,6 +102,10 @@ pub fn carry_out(api: Firewall, goal: Goal, start: Listing, planned: [Step], set
       or last Firewall.read returned live
     invariant may_have_changed or shows_no_change(start)
     invariant is_each_step_waited_for()
+
+    if not may_step_from(live, allow_no_etag) {
+      fail Stopped { reason: no_etag_reason, may_have_changed }
+    }
 
     var expected = copy live.rules
     steps[0].apply(edit expected)
