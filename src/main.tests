@@ -45,6 +45,8 @@ shared type FakeFirewall {
   reads: Int = 0,
   // Reads that come with another kind of ETag, by their number from 0.
   odd_etags: Map<Int, Etags> = Map(),
+  // Reads that get an error, by their number.
+  read_errors: Map<Int, FakeResponse> = Map(),
   unguarded_writes: Int = 0,  // those with no If-Match
   // What goes wrong with a write, by its number from 0.
   mishaps: Map<Int, Mishap> = Map(),
@@ -75,9 +77,10 @@ FakeFirewall is Peers {
     @land_late_write()
     if request.route == ["GET", "rules"] {
       expect request.header("cache-control") == "no-cache"  // A cached list has stale positions.
-      etags = @odd_etags.get(@reads) else @etags
+      number = @reads
       @reads += 1
-      if @reads_to_fail == 0 { return @listing(etags) }
+      if @read_errors.get(number) is some(answer) { return answer }
+      if @reads_to_fail == 0 { return @listing(@odd_etags.get(number) else @etags) }
       @reads_to_fail -= 1
       return FakeResponse { status: 500 }
     }
@@ -772,5 +775,19 @@ test "no safe plan is exit 1, with no ETag too" {
     Peers.max_rules = 4
     write_file("rules.json", json.encode([web(), block(), ssh(), ftp()]))
     expect run_command("rules.json samples.json").exit_code == 1
+  })
+}
+
+// ## A firewall that asks to be left alone
+
+test "a read's Retry-After is announced and waited out, even past the settle time" {
+  with_firewall(() => {
+    start_from_ftp_ssh_web([open_ssh(), open_web()])
+    Peers.etags = :strong
+    Peers.read_errors[1] = retry_after(120, status: 429)
+    process = start_command("rules.json samples.json --settle 4s")
+    wait(119s)
+    expect Peers.reads == 2 and process.stdout().contains("Rereading the list in {120s}.")
+    expect process.wait_for_exit(2s) == 0 and Peers.reads == 3 and Peers.writes == 1
   })
 }
