@@ -50,6 +50,7 @@ shared type FakeFirewall {
   unguarded_writes: Int = 0,  // those with no If-Match
   // What goes wrong with a write, by its number from 0.
   mishaps: Map<Int, Mishap> = Map(),
+  quiet_until: Moment = Moment.epoch(),
   late_write: (Moment, Write)? = none,
   // The samples that both lists treat alike, and how.
   watched: List<Sample> = samples()[..3],
@@ -70,40 +71,53 @@ type Mishap =
 
 FakeFirewall is Peers {
   fn respond(edit self, request: PeerRequest) -> FakeResponse {
-    if request.header("authorization") != "Bearer placeholder-token" {
-      return FakeResponse { status: 401 }
+    expect Clock.now() >= @quiet_until  // No call comes before a Retry-After is up.
+    response = @answer(request)
+    if response.status == 0 { return response }  // It's lost, with its headers.
+    for (name, value) in response.headers {
+      if name == "retry-after" and value.to_int() is some(seconds) {
+        @quiet_until = Clock.now() + 1s * seconds
+      }
     }
 
-    @land_late_write()
-    if request.route == ["GET", "rules"] {
-      expect request.header("cache-control") == "no-cache"  // A cached list has stale positions.
-      number = @reads
-      @reads += 1
-      if @read_errors.get(number) is some(answer) { return answer }
-      if @reads_to_fail == 0 { return @listing(@odd_etags.get(number) else @etags) }
-      @reads_to_fail -= 1
-      return FakeResponse { status: 500 }
-    }
-
-    mishap = @mishaps.swap_remove(@writes)
-    @writes += 1
-    if request.header("if-match") is none { @unguarded_writes += 1 }
-    if mishap is some(:answer_only(answer)) { return answer }
-    if mishap is some(:outside_edit_first(added)) { @rules.insert(0, added) }
-    if request.header("if-match") is some(etag) and (@etags != :strong or etag != @etag()) {
-      return FakeResponse { status: 412 }
-    }
-
-    if mishap is some(:answer_then_land(answer, delay)) {
-      @late_write = (Clock.now() + delay, write_of(request))
-      return answer
-    }
-
-    response = @apply(write_of(request))
-    if mishap is some(:then_default_allow) { @default = "allow" }
-    if mishap is some(:then_outside_edit(added)) { @rules.insert(0, added) }
-    if mishap is some(:lose_reply) { FakeResponse { status: 0 } } else { response }
+    response
   }
+}
+
+fn FakeFirewall.answer(edit self, request: PeerRequest) -> FakeResponse {
+  if request.header("authorization") != "Bearer placeholder-token" {
+    return FakeResponse { status: 401 }
+  }
+
+  @land_late_write()
+  if request.route == ["GET", "rules"] {
+    expect request.header("cache-control") == "no-cache"  // A cached list has stale positions.
+    number = @reads
+    @reads += 1
+    if @read_errors.get(number) is some(answer) { return answer }
+    if @reads_to_fail == 0 { return @listing(@odd_etags.get(number) else @etags) }
+    @reads_to_fail -= 1
+    return FakeResponse { status: 500 }
+  }
+
+  mishap = @mishaps.swap_remove(@writes)
+  @writes += 1
+  if request.header("if-match") is none { @unguarded_writes += 1 }
+  if mishap is some(:answer_only(answer)) { return answer }
+  if mishap is some(:outside_edit_first(added)) { @rules.insert(0, added) }
+  if request.header("if-match") is some(etag) and (@etags != :strong or etag != @etag()) {
+    return FakeResponse { status: 412 }
+  }
+
+  if mishap is some(:answer_then_land(answer, delay)) {
+    @late_write = (Clock.now() + delay, write_of(request))
+    return answer
+  }
+
+  response = @apply(write_of(request))
+  if mishap is some(:then_default_allow) { @default = "allow" }
+  if mishap is some(:then_outside_edit(added)) { @rules.insert(0, added) }
+  if mishap is some(:lose_reply) { FakeResponse { status: 0 } } else { response }
 }
 
 fn write_of(request: PeerRequest) -> Write {
@@ -789,5 +803,68 @@ test "a read's Retry-After is announced and waited out, even past the settle tim
     wait(119s)
     expect Peers.reads == 2 and process.stdout().contains("Rereading the list in {120s}.")
     expect process.wait_for_exit(2s) == 0 and Peers.reads == 3 and Peers.writes == 1
+  })
+}
+
+type ErrorStatus = Int where it is 302 | 403 | 408 | 409 | 412 | 429 | 500 | 502 | 503 | 504
+type AskedSeconds = Int where it is 0 | 1 | 5 | 30 | 60 | 61 | 70 | 120 | 3600 | 200_000
+type CallNumber = Int where 0 <= it <= 9
+data Rebuff { call: CallNumber, status: ErrorStatus, seconds: AskedSeconds }
+type Rebuffs = List<Rebuff> where it.size < 6  // Six reads in a row could end the run.
+
+// The fake tests the time of each call.
+test "whichever calls get a Retry-After, none is made until it's up" (
+  of_reads: Rebuffs,
+  of_steps: Rebuffs,
+) {
+  with_firewall(() => {
+    for one in of_reads {
+      Peers.read_errors[one.call] = retry_after(one.seconds, one.status)
+    }
+
+    for one in of_steps {
+      Peers.mishaps[one.call] = :answer_only(retry_after(one.seconds, one.status))
+    }
+
+    exit_code = start_command(command("--settle 4s")).wait_for_exit(1000h)
+    may_stop = Peers.read_errors.has(0) or of_steps.any(one => one.status == 403)
+    expect exit_code == 0 or (may_stop and exit_code is some(3 | 4))
+    expect Peers.changes == planned_changes[..Peers.changes.size]
+  })
+}
+
+test "whatever a step's reply, a reread's wait of over a minute is announced as it begins" {
+  with_firewall(() => {
+    if each(none, 412, 504) is some(status) {
+      Peers.mishaps[0] = :answer_only(FakeResponse { status })
+    }
+
+    seconds = each(61, 3600)
+    Peers.read_errors[1] = retry_after(seconds, status: each(403, 429, 503))
+    process = start_command(command("--settle {each("4s", "2h")}"))
+    wait(2s)
+    expect process.stdout().ends_with("Rereading the list in {1s * seconds}.\n")
+    expect process.wait_for_exit(3h) == 0 and Peers.changes == planned_changes
+  })
+}
+
+test "a firewall that keeps refusing reads ends the run, once the settle time is up" {
+  with_firewall(() => {
+    seconds = each(0, 1, 120)
+    for number in 1..1000 {
+      Peers.read_errors[number] = retry_after(seconds, status: 429)
+    }
+
+    process = start_command(command())
+    expect process.wait_for_exit(59s) is none
+    expect process.wait_for_exit(12m) == 4 and Peers.writes == 1
+    expect process.stderr().contains("can't read the list")
+  })
+}
+
+test "a long Retry-After on the first read ends the run at once" {
+  with_firewall(() => {
+    Peers.read_errors[0] = retry_after(120, status: 429)
+    expect start_command(command()).wait_for_exit(1s) == 3 and Peers.reads == 1
   })
 }

@@ -1,6 +1,7 @@
 #!/usr/bin/env python3
 # Runs the built program against the demo's firewall, over a real socket and at a large size. After
 # every change it tests the samples with a matcher of its own.
+import email.utils
 import ipaddress
 import json
 import os
@@ -13,7 +14,7 @@ import time
 
 sys.dont_write_bytecode = True
 sys.path.insert(0, str(pathlib.Path(__file__).resolve().parent.parent / "demo"))
-from firewall import Firewall
+from firewall import Firewall, Handler
 
 rng = random.Random(1)
 
@@ -121,6 +122,35 @@ def test_hopeless():
     assert server.version == 0
 
 
+class BusyHandler(Handler):
+    """Turns away the second call with one method, in a reply whose body breaks off."""
+
+    def parse_request(self):
+        if not super().parse_request():
+            return False
+        server.calls.append((self.command, time.monotonic()))
+        if self.command != server.busy_method or [m for m, _ in server.calls].count(self.command) != 2:
+            return True
+        server.refused_call = len(server.calls) - 1
+        self.send_response(429)
+        self.send_header("Retry-After", server.retry_after())
+        self.send_header("Content-Length", "100")
+        self.end_headers()
+        self.close_connection = True
+        return False
+
+
+def test_retry_after(method, form, retry_after):
+    old = [make_rule(number) for number in range(3)]
+    server.RequestHandlerClass = BusyHandler
+    server.kept, server.calls, server.busy_method, server.retry_after = [], [], method, retry_after
+    title = f"a {method} gets Retry-After as {form}"
+    assert reorder(title, old, old[:1], [], None, "--settle", "1s")[0] == 0
+    (_, refused), (_, resumed) = server.calls[server.refused_call:][:2]
+    assert resumed - refused >= 2 and server.listing["rules"] == old[:1]
+    server.RequestHandlerClass = Handler
+
+
 def test_full_disk():
     old = [make_rule(number) for number in range(3)]
     with open("/dev/full", "w") as full:
@@ -132,4 +162,7 @@ test_live("with room", None)
 test_live("one free place", 201)
 test_large()
 test_hopeless()
+for method in ("GET", "DELETE"):
+    test_retry_after(method, "seconds", lambda: "2")
+    test_retry_after(method, "a date", lambda: email.utils.formatdate(time.time() + 3, usegmt=True))
 test_full_disk()
