@@ -37,6 +37,7 @@
    differs from the old one.
 9. Unless `--allow-no-etag` is given, every step sent carries, in If-Match, the strong ETag of the
    list that it was checked against.
+10. After an error reply with Retry-After, the run makes no call until that time is up.
 
 ## Other rules
 - The old list is the one that the run first read, however often it replans.
@@ -48,8 +49,12 @@
 - An ETag is strong unless it's blank, is `*`, or begins with `W/` or `w/`. It needn't be in quotes.
   None is needed to find that the list matches the file, or that there's no safe plan.
 - A step is tried up to 10 times after a lost reply, a 5xx, a 408, a 409, a 412 or a 429, and is
-  printed each time. Retry-After is obeyed. Any other refusal stops the run. A read is tried 6
-  times.
+  printed each time. Any other refusal stops the run.
+- The first read is tried 6 times, but the run stops at once if Retry-After asks for more than about
+  a minute in all.
+- After a step, the run rereads until the step shows or the settle time is up, and then has 6 more
+  tries to read the list. After a 4xx it has just those 6. It waits out each Retry-After between
+  them, however long, and stops at once if the last try fails.
 - Only a 4xx shows that a step that was sent wasn't taken. A 5xx, even with Retry-After, a redirect,
   a 408 or a 499 counts as a lost reply, and the settle time starts after any Retry-After.
 - A step that the firewall accepted is never sent again. If it doesn't show in time, the run stops,

@@ -24,7 +24,8 @@ In another, move its `web` rule to the top:
 A firewall on another machine needs an https URL. `--dry-run` prints the plan and changes nothing.
 `--settle TIME` is the longest that a change may take to show in the list, and is 60s by default.
 After a lost reply, the command rereads the list until it sees the change or that time is up, and
-then replans.
+then replans. If an error reply has Retry-After, it makes no call until that's up, even past the
+settle time, and announces any wait of over a minute after a step.
 
 | Exit code | Meaning |
 |-|-|
@@ -103,6 +104,8 @@ Proved of a run:
   to the output, and as at most one HTTP call.
 - Unless a step got a 4xx or never left, the run neither sends another nor returns until the list
   shows that step or the settle time is up.
+- Once a step has been sent, no call is made until the run has slept for each wait that a reply
+  asked for. Taking that wait from Retry-After, and obeying it on the first read, are only tested.
 - Outside a dry run, it only succeeds once the list that was last read equals the file's, in order.
 - If a run tries any step and then says "Nothing was changed", each step got a 4xx or never left,
   and every list that it read had the same rules.

@@ -1,10 +1,11 @@
 // The hosted firewall's HTTP interface, which README.md describes.
-import error
 import json { Json }
 import system
 import web { Http }
 import ./policy { Action, Rule }
 import ./safety { Step }
+
+pub const max_tries_per_read = 6
 
 const usual_wait = 1s
 
@@ -20,19 +21,36 @@ pub data Listing { rules: List<Rule>, default: Action, max_rules: Size?, etag: S
 Listing is Json { skip etag }
 
 pub fn from_env() -> Firewall {
-  api = web.from_env(url: "FIREWALL_URL", bearer: "FIREWALL_TOKEN")
-  retry = web.Retry { max_attempts: 6, statuses: [408, 429, 500, 502, 503, 504] }
-  Firewall { api: web.Client { ..api, retry } }
+  Firewall { api: web.from_env(url: "FIREWALL_URL", bearer: "FIREWALL_TOKEN") }
 }
 
-pub fn Firewall.read(self) -> Listing {
-  call = web.Request { headers: [("cache-control", "no-cache")], max_body: system.no_limit }
-  response = @api.request("/rules", call) catch e { fail error.other("can't read the list: {e}") }
+// A read that failed. `wait` is how long to leave the firewall alone.
+pub data Unread { reason: LogLine, wait: Duration = 0s, is_worth_retrying: Bool = false }
+
+pub Unread is Shown {
+  fn text(self) -> LogLine { @reason }
+}
+
+// Between tries, the HTTP client obeys a short Retry-After in silence, and gives up at a long one.
+pub fn Firewall.read(self, tries: Int) -> Listing {
+  retry = web.Retry { max_attempts: tries, statuses: [408, 429, 500, 502, 503, 504] }
+  call = web.Request {
+    headers: [("cache-control", "no-cache")],
+    max_body: system.no_limit,
+    truncate_body: true,
+  }
+
+  sent = web.Client { ..@api, retry }.send("/rules", call)
+  wait = asked_wait(sent)
+  is_worth_retrying = wait is not none or web.verdict(call, sent) is :retry(_) | :busy(_)
+  response = sent.require_success(call) catch e {
+    fail Unread { reason: "can't read the list: {e}", wait: wait else 0s, is_worth_retrying }
+  }
 
   // An unknown field might narrow a rule or point to more rules, and then no check could be
   // trusted.
   listing = json.decode_strict<Listing>(response.full_body()) catch e {
-    fail error.other("the firewall's list isn't in the expected form: {e}")
+    fail Unread { reason: "the firewall's list isn't in the expected form: {e}" }
   }
 
   tag = response.header("etag") else return listing
@@ -76,16 +94,22 @@ pub fn Firewall.change(self, seen: Listing, step: Step) -> Outcome {
     :remove => web.Request { method: "DELETE", headers, effect: :once }
   }
 
-  sent = @api.send("/rules/{step.at + 1}", call)
+  sent = @api.send("/rules/{step.at + 1}", web.Request { ..call, truncate_body: true })
   if sent.status() is some(200..=299) { return :accepted }
 
-  asked_wait = if sent is :response(response) { response.retry_after(Clock.now()) } else { none }
-  if may_take_effect(sent) { return :unknown(describe(sent), asked_wait else 0s) }
+  if may_take_effect(sent) { return :unknown(describe(sent), asked_wait(sent) else 0s) }
   if sent is :not_sent(_) or sent.status() is some(409 | 412 | 429) {
-    return :not_now(describe(sent), asked_wait else usual_wait)
+    return :not_now(describe(sent), asked_wait(sent) else usual_wait)
   }
 
   :refused(describe(sent))
+}
+
+// The reply's Retry-After, however long. A call has to set `truncate_body`, or an error whose body
+// broke off would come without its headers.
+fn asked_wait(sent: web.SendResult) -> Duration? {
+  :response(response) = sent else return none
+  response.retry_after(Clock.now(), limit: forever)
 }
 
 // `shows_not_done` also trusts a 503 that has Retry-After, but this firewall only promises that of

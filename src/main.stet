@@ -102,7 +102,9 @@ fn run(options: Options) {
     fail Failure { cause: :bad_input, reason: "{e}" }
   }
 
-  live = api.read() catch e { fail Failure { cause: :unchanged, reason: "{e}" } }
+  live = api.read(firewall.max_tries_per_read) catch e {
+    fail Failure { cause: :unchanged, reason: "{e}" }
+  }
 
   goal = Goal {
     original: live.rules,

@@ -868,3 +868,38 @@ test "a long Retry-After on the first read ends the run at once" {
     expect start_command(command()).wait_for_exit(1s) == 3 and Peers.reads == 1
   })
 }
+
+test "the first read obeys a short Retry-After, whatever its status" {
+  with_firewall(() => {
+    Peers.read_errors[0] = retry_after(5, status: each(408, 429, 500, 502, 503, 504))
+    expect reorder().exit_code == 0
+  })
+}
+
+test "a Retry-After of over a day is waited out in full" {
+  with_firewall(() => {
+    answer = retry_after(200_000, status: each(429, 503))
+    if each(true, false) {
+      Peers.read_errors[1] = answer
+    } else {
+      Peers.mishaps[0] = :answer_only(answer)
+    }
+
+    expect start_command(command()).wait_for_exit(60h) == 0
+  })
+}
+
+test "the read that judges a step is tried six times, unless that's no use" {
+  with_firewall(() => {
+    (error, failures, exit_code) = each(
+      (FakeResponse { status: 500 }, 5, 0),
+      (FakeResponse { status: 500 }, 6, 3),
+      (retry_after(120, status: 429), 5, 0),
+      (retry_after(120, status: 429), 6, 3),
+      (FakeResponse { status: 401 }, 1, 3),
+    )
+    Peers.mishaps[0] = :answer_only(FakeResponse { status: 412 })
+    for number in 1..=failures { Peers.read_errors[number] = error }
+    expect start_command(command()).wait_for_exit(11m) == exit_code
+  })
+}

@@ -1,8 +1,9 @@
 // Takes a plan's steps on the live firewall. It reads the list back after each one, and replans
 // whenever a reply is lost or the list isn't what it expected.
+import backoff
 import error
 import tasks
-import ./firewall { Firewall, Listing, Outcome }
+import ./firewall { Firewall, Listing, Outcome, max_tries_per_read }
 import ./output
 import ./planner
 import ./policy { Rule, has_unique_names }
@@ -16,6 +17,7 @@ const max_outside_edits = 10
 
 const first_pause = 250ms
 const longest_pause = 15s
+const longest_silent_wait = 1m
 
 const no_etag_reason: LogLine = "the firewall sent no strong ETag, so a step needs --allow-no-etag"
 
@@ -81,6 +83,10 @@ pub fn carry_out(
       and last Firewall.change(_, seen, step) returned _
       and expected == after_step(seen.rules, step)
   }
+
+  // Each step's reply goes to `read_back`, which leaves the firewall alone for as long as it asks.
+  claim before read_back(_, outcome, _, _) { last Firewall.change returned outcome }
+  claim never uses Firewall.read except [read_back]
 
   // It only succeeds once it has seen the desired list.
   claim if succeeds {
@@ -154,18 +160,24 @@ pub fn carry_out(
 fn read_back(api: Firewall, outcome: Outcome, expected: [Rule], settle: Duration) -> Listing {
   claim if succeeds { last Firewall.read returned result }
 
+  // No read is made until the waits that the step's reply and the earlier reads asked for are over.
+  claim before Firewall.read(_, tries) { tries == 1 and is_each_wait_over() }
+  claim before Firewall.read(_, _) {
+    if outcome is :unknown(_, wait) | :not_now(_, wait) { has_slept(wait) }
+  }
+
   match outcome {
     :accepted => read_when_settled(api, expected, settle)
     :unknown(why, wait) => {
       delay = if wait > 0s { " in {wait}," } else { "" }
       output.note("The reply was lost ({why}). Rereading the list{delay} for up to {settle}.")
-      _ = tasks.sleep(wait)
+      sleep(wait)
       read_when_settled(api, expected, settle)
     }
     :not_now(why, wait) => {
       output.note("The firewall didn't take the step ({why}). Rereading the list in {wait}.")
-      _ = tasks.sleep(wait)
-      api.read()
+      sleep(wait)
+      read_patiently(api)
     }
     :refused(why) => fail error.other("the firewall refused the step: {why}")
   }
@@ -180,17 +192,59 @@ fn read_when_settled(api: Firewall, expected: [Rule], settle: Duration) -> Listi
   deadline = now() + settle
   var pause = first_pause
   while now() < deadline {
-    seen: Listing? = api.read() catch _ { none }
+    invariant is_each_wait_over()
+
+    var asked_wait = 0s
+    seen: Listing? = api.read(tries: 1) catch e {
+      asked_wait = e.wait
+      none
+    }
+
     if seen is some(listing) and listing.rules == expected { return listing }
-    _ = tasks.sleep(min(pause, deadline - now()))
+    wait_to_reread(max(asked_wait, min(pause, deadline - now())))
     pause = min(pause * 2, longest_pause)
   }
 
-  api.read()
+  read_patiently(api)
+}
+
+// Between tries, this waits for as long as the firewall asks.
+fn read_patiently(api: Firewall) -> Listing {
+  var pauses = backoff.Backoff.new()
+  for _ in 1..max_tries_per_read {
+    invariant is_each_wait_over()
+
+    return api.read(tries: 1) catch e {
+      if not e.is_worth_retrying { fail e }
+      wait_to_reread(max(e.wait, pauses.next_delay()))
+      continue
+    }
+  }
+
+  api.read(tries: 1)
+}
+
+fn wait_to_reread(wait: Duration) {
+  if wait > longest_silent_wait {
+    output.note("The firewall asked to be left alone. Rereading the list in {wait}.")
+  }
+
+  sleep(wait)
 }
 
 // The HTTP client reads the clock too. This lets a claim speak of just the readings taken here.
 fn now() -> MonotonicTime { Clock.monotonic() }
+
+// A claim can't name tasks.sleep. Nothing cancels a run, so it never ends early.
+fn sleep(time: Duration) { _ = tasks.sleep(time) }
+
+spec fn has_slept(wait: Duration) -> Bool {
+  any sleep(time) returned _ { time >= wait }
+}
+
+spec fn is_each_wait_over() -> Bool {
+  after Firewall.read(_, _) failed unread { has_slept(unread.wait) }
+}
 
 spec fn has_waited(time: Duration) -> Bool {
   any now() returned began { last now() returned ended and ended >= began + time }
