@@ -122,6 +122,22 @@ def test_hopeless():
     assert server.version == 0
 
 
+def overlapping(count):
+    """Rules that alternately deny and allow, and that all match ports 1 to 2000."""
+    anywhere = {"protocol": "tcp", "source": "any", "destination": "any"}
+    return [
+        {**anywhere, "name": f"rule-{n}", "action": ["deny", "allow"][n % 2], "ports": f"1-{2000 + n}"}
+        for n in range(count)
+    ]
+
+
+def test_too_long(title, old, new, max_rules):
+    samples = [{**make_sample(port), "protocol": "tcp", "port": port} for port in range(1, 1001)]
+    began = time.monotonic()
+    assert reorder(title, old, new, samples, max_rules) == (1, 0)
+    assert time.monotonic() - began < 5 and server.version == 0
+
+
 class BusyHandler(Handler):
     """Turns away the second call with one method, in a reply whose body breaks off."""
 
@@ -162,6 +178,7 @@ test_live("with room", None)
 test_live("one free place", 201)
 test_large()
 test_hopeless()
+test_too_long("reversed, with one too many", overlapping(1000), overlapping(1001)[::-1], 1000)
 for method in ("GET", "DELETE"):
     test_retry_after(method, "seconds", lambda: "2")
     test_retry_after(method, "a date", lambda: email.utils.formatdate(time.time() + 3, usegmt=True))
