@@ -153,6 +153,21 @@ test "a list that's over the limit has no plan" {
   expect outline(with_limit(2, allowing([1]), allowing([1, 2, 3]))) == "no plan"
 }
 
+// A limit that has been lowered can leave the firewall with more rules than it would accept.
+test "a list that's over the limit has a plan just if no rule has to go in" (
+  old_rules: List<SmallRule>,
+  new_rules: List<SmallRule>,
+) {
+  original = small_rules(old_rules)
+  drawn = small_rules(new_rules)
+  desired =
+    each(drawn, original, original.filter(one => drawn.any(other => other.name == one.name)))
+  for max_rules in 0..desired.size {
+    found = plan(with_limit(max_rules, original, desired), original)
+    expect (found is not none) == (most_that_stay(original, desired) == desired.size)
+  }
+}
+
 test "a sample that's meant to change doesn't get its new treatment from a rule that's leaving" {
   goal = with_limit(
     3,

@@ -131,10 +131,13 @@ def overlapping(count):
     ]
 
 
-def test_too_long(title, old, new, max_rules):
+def test_too_long(held, order):
+    new = overlapping(1001)
+    order(new)
+    title = f"one too many, from {held:,} rules, by {order.__name__}"
     samples = [{**make_sample(port), "protocol": "tcp", "port": port} for port in range(1, 1001)]
     began = time.monotonic()
-    assert reorder(title, old, new, samples, max_rules) == (1, 0)
+    assert reorder(title, overlapping(held), new, samples, 1000) == (1, 0)
     assert time.monotonic() - began < 5 and server.version == 0
 
 
@@ -178,7 +181,9 @@ test_live("with room", None)
 test_live("one free place", 201)
 test_large()
 test_hopeless()
-test_too_long("reversed, with one too many", overlapping(1000), overlapping(1001)[::-1], 1000)
+for held in (0, 500, 999, 1000, 1200):
+    test_too_long(held, list.reverse)
+    test_too_long(held, rng.shuffle)
 for method in ("GET", "DELETE"):
     test_retry_after(method, "seconds", lambda: "2")
     test_retry_after(method, "a date", lambda: email.utils.formatdate(time.time() + 3, usegmt=True))
