@@ -64,6 +64,8 @@
 - A run that stops doesn't undo its steps. It exits with 4 once it has read a list that differs from
   the old one, even if someone else made the change.
 - A sample that's meant to change does so once in a plan, and never changes back.
+- A file with more rules than the limit is refused with no search, unless the firewall is over its
+  limit too and no rule has to go in.
 - A rule that needn't move is never taken out to make room. The search for an order gives up after
   20,000 dead ends.
 - Temporary rules are named reorder-tmp-N, with a number that neither list uses. A later run reuses

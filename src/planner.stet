@@ -40,6 +40,15 @@ pub fn plan(goal: Goal, live: [Rule]) -> Plan? {
   }
 
   rows = layout.merge(live, goal.desired)
+
+  // No insertion takes the list over the limit, so only removals can lead to a list that's over it.
+  proof grows_by_arrivals(rows)
+  if goal.max_rules is some(limit)
+      and goal.desired.size > limit
+      and rows.any(row => row.role is :arriving) {
+    return none
+  }
+
   flips = add_then_remove(rows)
   roomy = layout.steps_for(rows, flips)
   proof good_order_is_a_plan(goal, live, rows, flips, roomy)

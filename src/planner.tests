@@ -164,7 +164,12 @@ test "a list that's over the limit has a plan just if no rule has to go in" (
     each(drawn, original, original.filter(one => drawn.any(other => other.name == one.name)))
   for max_rules in 0..desired.size {
     found = plan(with_limit(max_rules, original, desired), original)
-    expect (found is not none) == (most_that_stay(original, desired) == desired.size)
+    if most_that_stay(original, desired) < desired.size {
+      expect found is none
+    } else if not original.any(one => layout.is_temporary(one, desired)) {
+      // A temporary rule that was left may be used as a stand-in, and then its rule has to go in.
+      expect found is not none
+    }
   }
 }
 

@@ -238,3 +238,10 @@ proof fn good_order_is_a_plan(goal: Goal, live: [Rule], rows: [Row], flips: [Siz
   layout.is_a_filter(rows, live_after(rows, flips[..0]), row => row.starts_live)
   rest_is_a_plan(goal, live, rows, flips, steps, 0)
 }
+
+proof fn grows_by_arrivals(rows: [Row]) {
+  require every row in rows { row.role is not :staying or row.starts_live }
+  claim rows.count(row => is_wanted(row)) <= rows.count(row => row.starts_live) + arrivals(rows)
+
+  if rows.size > 0 { grows_by_arrivals(rows[1..]) }
+}
