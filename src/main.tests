@@ -903,3 +903,15 @@ test "the read that judges a step is tried six times, unless that's no use" {
     expect start_command(command()).wait_for_exit(11m) == exit_code
   })
 }
+
+// ## Rules in mapped form
+
+test "a block that's written in mapped form is refused" {
+  with_firewall(() => {
+    mapped = rule("mapped deny any ::ffff:198.51.100.7 any any")
+    write_file("rules.json", json.encode([mapped] + old_rules()))
+    run = reorder(each("", "--dry-run"))
+    expect run.exit_code == 2 and run.stdout == "" and Peers.reads == 0
+    expect run.stderr.contains("rule mapped") and run.stderr.contains("as IPv4")
+  })
+}
