@@ -3,10 +3,15 @@
 import error
 import io
 import json
-import ./policy { Rule, Sample, has_unique_names }
+import ./policy { Rule, Sample, has_unique_names, is_all_mapped }
 
 pub fn read_rules(path: Path) -> List<Rule> {
   claim if succeeds { has_unique_names(result) }
+  claim if succeeds {
+    every rule in result {
+      not is_all_mapped(rule.source) and not is_all_mapped(rule.destination)
+    }
+  }
 
   rules = read_list<Rule>(path)
   var names = Set<Text>()

@@ -915,3 +915,54 @@ test "a block that's written in mapped form is refused" {
     expect run.stderr.contains("rule mapped") and run.stderr.contains("as IPv4")
   })
 }
+
+// A rules file whose second rule has `network` at one end, just as it's spelled.
+fn file_with(network: Str, end: Str) -> Text {
+  ends = if end == "source" { "192.0.2.9 any" } else { "any 192.0.2.9" }
+  json.encode([ssh(), rule("odd deny any {ends} any")]).replace("192.0.2.9/32", network)
+}
+
+test "a network inside ::ffff:0:0/96 is refused, however it's spelled" {
+  with_firewall(() => {
+    network = each(
+      "::ffff:203.0.113.7",
+      "::ffff:cb00:7107/128",
+      "0:0:0:0:0:FFFF:a00:0/120",
+      "0000::ffff:255.255.255.255",
+      "::ffff:128.0.0.0/97",
+      "::ffff:0:0/96",
+    )
+    end = each("source", "destination")
+    write_file("rules.json", file_with(network, end))
+    run = reorder()
+    expect run.exit_code == 2 and Peers.reads == 0
+    expect run.stderr.contains("{end} of rule odd") and run.stderr.contains("as IPv4")
+  })
+}
+
+test "a network that's wider than that, or beside it, is valid, and so is a mapped sample" {
+  with_firewall(() => {
+    network = each(
+      "::/0",
+      "::/80",
+      "::fffe:0:0/95",
+      "::fffe:ffff:ffff",
+      "::1:0:0:0",
+      "::1:ffff:0:0/96",
+      "1::ffff:0:0/96",
+      "::203.0.113.7",
+      "64:ff9b::/96",
+      "203.0.113.7",
+    )
+    write_file("rules.json", file_with(network, each("source", "destination")))
+    write_file("samples.json", json.encode([sample("tcp ::ffff:203.0.113.7 10.0.0.9 22")]))
+    expect reorder("--dry-run").exit_code == 0
+  })
+}
+
+test "a mapped rule that's on the firewall is read, and removed" {
+  with_firewall(() => {
+    Peers.rules.push(rule("mapped deny any ::ffff:198.51.100.7 any any"))
+    expect reorder().exit_code == 0 and Peers.rules == new_rules()
+  })
+}

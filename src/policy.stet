@@ -67,6 +67,13 @@ spec fn host_of(address: addr.Addr) -> addr.Addr {
   if address is :v6(0, low) and low >> 32 == 0xffff { :v4(u32.wrap(low)) } else { address }
 }
 
+// The network lies wholly inside ::ffff:0:0/96.
+pub spec fn is_all_mapped(addresses: Addresses) -> Bool {
+  addresses is :within(network)
+    and network.prefix_length >= 96
+    and host_of(network.first) != network.first
+}
+
 // The prefix is no longer than the address, and no bit is set after it.
 spec fn Addresses.is_valid(self) -> Bool {
   if self is :within(network) { addr.is_network_start(network.first, network.prefix_length) }
