@@ -11,10 +11,6 @@
 - **How late can a call with a lost reply take effect?** The spec doesn't say, and repeating a
   removal that then lands twice would remove a second rule. We suppose 60 seconds, which `--settle`
   changes.
-- **What does a rule for ::ffff:10.0.0.1 match?** A firewall may apply it to 10.0.0.1, or to
-  nothing, so a plan has to keep the samples either way. In listing the samples that change, and in
-  judging someone else's edit, we take it to match nothing. Writing the rule as 10.0.0.1 avoids the
-  doubt.
 - **How hard should it look for a plan in a full firewall?** It chooses which rules move without
   looking at the samples. So with no free place, it may refuse to swap a sampled rule with the
   unsampled one below it, though moving that one would be safe. Trying other choices would find
@@ -75,3 +71,6 @@
 - Rules are compared by value, so 10.0.0.5 equals 10.0.0.5/32, which is how it's sent.
 - A rule with ports never matches icmp. An IPv4 network never matches an IPv6 address or the other
   way round, and a sample's ::ffff:10.0.0.1 is the IPv4 address 10.0.0.1.
+- A rule for ::ffff:10.0.0.1 is refused in the file, but may already be on the firewall. That may
+  apply it to 10.0.0.1, or to nothing, so a plan keeps the samples either way. In listing the samples
+  that change, and in judging someone else's edit, it's taken to match nothing.

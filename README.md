@@ -60,6 +60,9 @@ Both are JSON lists, as in demo/. Every field is required, except that an icmp s
 | `ports` | the destination's: `"443"`, `"8000-8080"` or `"any"` | |
 | `port` | | the destination's, as a number |
 
+A rule's source or destination can't lie wholly inside `::ffff:0:0/96`, since a firewall may apply a
+rule for ::ffff:10.0.0.1 to nothing. Write it as IPv4. Wider networks such as `::/0` are valid.
+
 ## The firewall's interface
 Positions count from 1. Each call has the token as `Authorization: Bearer`.
 
@@ -94,6 +97,7 @@ Proved of the plan:
 - A rule matches a connection exactly when the protocol fits, the port is in its range, and each
   address is of its network's family and has its prefix. That's for valid networks, and reading one
   from text is proved to give no others. A sample's ::ffff:10.0.0.1 counts as 10.0.0.1.
+- No rule that's accepted from the file has a source or destination wholly inside `::ffff:0:0/96`.
 
 Proved of a run:
 - No step is sent in a dry run, or before a safe plan has been found.

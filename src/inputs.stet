@@ -3,7 +3,7 @@
 import error
 import io
 import json
-import ./policy { Rule, Sample, has_unique_names, is_all_mapped }
+import ./policy { Addresses, Rule, Sample, has_unique_names, is_all_mapped }
 
 pub fn read_rules(path: Path) -> List<Rule> {
   claim if succeeds { has_unique_names(result) }
@@ -20,9 +20,20 @@ pub fn read_rules(path: Path) -> List<Rule> {
 
     if names.has(rule.name) { fail error.other("{path}: two rules are named {rule.name}") }
     names.add(rule.name)
+    refuse_mapped(path, rule, "source", rule.source)
+    refuse_mapped(path, rule, "destination", rule.destination)
   }
 
   rules
+}
+
+// A firewall may apply a rule for ::ffff:10.0.0.1 to 10.0.0.1, or to nothing.
+fn refuse_mapped(path: Path, rule: Rule, end: Str, addresses: Addresses) {
+  if addresses.is_mapped() {
+    fail error.other(
+      "{path}: the {end} of rule {rule.name} is inside ::ffff:0:0/96, so write it as IPv4"
+    )
+  }
 }
 
 pub fn read_samples(path: Path) -> List<Sample> { read_list<Sample>(path) }

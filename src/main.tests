@@ -966,3 +966,26 @@ test "a mapped rule that's on the firewall is read, and removed" {
     expect reorder().exit_code == 0 and Peers.rules == new_rules()
   })
 }
+
+test "the rules file is judged before FIREWALL_URL is looked for" {
+  scenarios.run(main, autostart: false, () => {
+    (rules, options, complaint) = each(
+      ("block deny any ::ffff:203.0.113.7 any any; ssh allow tcp any any 22", "", "IPv4"),
+      (
+        "ssh allow tcp any any 22; lan allow tcp any 0:0:0:0:0:FFFF:a00:0/120 443",
+        "--dry-run",
+        "IPv4",
+      ),
+      ("all4 deny any ::ffff:0:0/96 any any", "", "IPv4"),
+      (
+        "all6 deny any ::/0 any any; wide deny any ::fffe:0:0/95 any any",
+        "--allow-no-etag",
+        "FIREWALL_URL",
+      ),
+    )
+    write_file("rules.json", json.encode(rules.split(';').map(text => rule(text))))
+    write_file("samples.json", json.encode([sample("tcp ::ffff:203.0.113.7 10.0.0.9 22")]))
+    run = run_command("rules.json samples.json {options}")
+    expect run.exit_code == 2 and run.stdout == "" and run.stderr.contains(complaint)
+  })
+}

@@ -142,6 +142,14 @@ fn Addresses.may_include(self, address: addr.Addr) -> Bool {
   if self is :within(network) { network.contains(address) } else { true }
 }
 
+// No network that's wider than ::ffff:0:0/96 begins inside it.
+pub fn Addresses.is_mapped(self) -> Bool {
+  claim if is_all_mapped(self) { result }
+  claim if result and @is_valid() { is_all_mapped(self) }
+
+  self is :within(network) and network.first.unmapped() != network.first
+}
+
 // The firewall uses the first rule that matches, and its default action if none does.
 pub spec fn first_match(rules: [Rule], default: Action, sample: Sample) -> Action {
   if rules.size == 0 { return default }
