@@ -1,23 +1,7 @@
 # Notes
 
 ## Open questions about the spec
-- **Which firewall?** SPEC.md names none, so README.md defines a small HTTP interface, and only
-  src/firewall.stet speaks it. It supposes that a rule's name is unique in the list, and that the
-  list may have a size limit. Without such limits no temporary rule is ever needed, and a safe plan
-  always exists.
-- **When is a temporary rule "needed"?** Whenever a rule has to go in while its name is still taken,
-  even if no sample depends on it. That costs two more calls, and protects the traffic that nobody
-  thought to sample.
-- **How late can a call with a lost reply take effect?** The spec doesn't say, and repeating a
-  removal that then lands twice would remove a second rule. We suppose 60 seconds, which `--settle`
-  changes.
-- **How hard should it look for a plan in a full firewall?** It chooses which rules move without
-  looking at the samples. So with no free place, it may refuse to swap a sampled rule with the
-  unsampled one below it, though moving that one would be safe. Trying other choices would find
-  more plans, and take more unsampled rules out for a while.
-- **What if the firewall's limit changes during a run?** The run keeps the limit that it first
-  read. If that's lowered, it stops at an insertion that's refused, and a rerun plans for the new
-  limit. It could replan at once instead.
+None.
 
 ## Rules that must always hold
 1. A sample that the old and new lists treat alike gets that treatment at every step.
@@ -36,6 +20,15 @@
 10. After an error reply with Retry-After, the run makes no call until that time is up.
 
 ## Other rules
+- The firewall's interface is the one in README.md. A rule's name is unique in its list, and the
+  list may have a size limit.
+- A temporary rule is used whenever a rule has to go in while its name is still taken, even if no
+  sample needs it, unless there's no room for it.
+- A call whose reply is lost is taken to land within 60 seconds or never. `--settle` changes that.
+- The rules that move are chosen without looking at the samples, and no other choice is tried. So
+  with no free place, it may refuse to swap a sampled rule with the unsampled one below it.
+- The limit that was first read is kept for the whole run. If it's lowered, the run stops at an
+  insertion that's refused, and a rerun plans for the new limit.
 - The old list is the one that the run first read, however often it replans.
 - Replanning keeps the rest of the plan if the list is as it was before the step or should be after
   it. Any other list gets a new plan.
