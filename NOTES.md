@@ -65,5 +65,5 @@ None.
 - A rule with ports never matches icmp. An IPv4 network never matches an IPv6 address or the other
   way round, and a sample's ::ffff:10.0.0.1 is the IPv4 address 10.0.0.1.
 - A rule for ::ffff:10.0.0.1 is refused in the file, but may already be on the firewall. That may
-  apply it to 10.0.0.1, or to nothing, so a plan keeps the samples either way. In listing the samples
-  that change, and in judging someone else's edit, it's taken to match nothing.
+  apply it to 10.0.0.1, or to nothing, so a plan keeps the samples either way. In listing the
+  samples that change, and in judging someone else's edit, it's taken to match nothing.
