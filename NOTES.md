@@ -10,14 +10,18 @@ None.
 4. A lost reply never makes a change happen twice, or at a position that has shifted. With
    `--allow-no-etag`, this and rules 1 and 7 are subject to the risks that README.md gives.
 5. Every step that's sent to the firewall is printed.
-6. A run that stops partway can be finished by running it again.
+6. A run that stops partway can be finished by running it again. With `--base`, that's by the same
+   command, if nothing else has changed.
 7. Unless the warning about room has been printed, no step takes the file's treatment away from any
    connection, sampled or not.
 8. "Nothing was changed" is only said if no step could have been taken, and no list that was read
-   differs from the old one.
+   differs from the first that this run read.
 9. Unless `--allow-no-etag` is given, every step sent carries, in If-Match, the strong ETag of the
    list that it was checked against.
 10. After an error reply with Retry-After, the run makes no call until that time is up.
+11. With `--base`, every step sent is the plan's next one for the list last read. None is sent for a
+    list that's off the plan.
+12. `--export` changes nothing, and prints nothing on standard output but the list.
 
 ## Other rules
 - The firewall's interface is the one in README.md. A rule's name is unique in its list, and the
@@ -29,12 +33,12 @@ None.
   with no free place, it may refuse to swap a sampled rule with the unsampled one below it.
 - The limit that was first read is kept for the whole run. If it's lowered, the run stops at an
   insertion that's refused, and a rerun plans for the new limit.
-- The old list is the one that the run first read, however often it replans.
+- The old list is BASE, or else the one that the run first read, however often it replans.
 - Replanning keeps the rest of the plan if the list is as it was before the step or should be after
-  it. Any other list gets a new plan.
-- A rule that someone else adds during a run is removed, like any other that isn't in the file. But
-  the run stops if their edit changes a protected sample's treatment or the default action, and at
-  their tenth edit.
+  it. Without `--base`, any other list gets a new plan.
+- Without `--base`, a rule that someone else adds during a run is removed, like any other that isn't
+  in the file. But the run stops if their edit changes a protected sample's treatment, and at their
+  tenth edit. With or without it, the run stops if the default action changes.
 - An ETag is strong unless it's blank, is `*`, or begins with `W/` or `w/`. It needn't be in quotes.
   None is needed to find that the list matches the file, or that there's no safe plan.
 - A step is tried up to 10 times after a lost reply, a 5xx, a 408, a 409, a 412 or a 429, and is
@@ -47,11 +51,12 @@ None.
 - Only a 4xx shows that a step that was sent wasn't taken. A 5xx, even with Retry-After, a redirect,
   a 408 or a 499 counts as a lost reply, and the settle time starts after any Retry-After.
 - A step that the firewall accepted is never sent again. If it doesn't show in time, the run stops,
-  unless someone else has made the list match the file.
+  unless someone else has made the list match the file or, with `--base`, taken it further along the
+  plan.
 - If the output can't be written, as after `| head`, the run waits for the step that's on its way,
   and sends no other. It still exits with 0 if that step was the last.
 - A run that stops doesn't undo its steps. It exits with 4 once it has read a list that differs from
-  the old one, even if someone else made the change.
+  its first, even if someone else made the change.
 - A sample that's meant to change does so once in a plan, and never changes back.
 - A file with more rules than the limit is refused with no search, unless the firewall is over its
   limit too and no rule has to go in.
@@ -64,6 +69,17 @@ None.
 - Rules are compared by value, so 10.0.0.5 equals 10.0.0.5/32, which is how it's sent.
 - A rule with ports never matches icmp. An IPv4 network never matches an IPv6 address or the other
   way round, and a sample's ::ffff:10.0.0.1 is the IPv4 address 10.0.0.1.
-- A rule for ::ffff:10.0.0.1 is refused in the file, but may already be on the firewall. That may
+- A rule for ::ffff:10.0.0.1 is refused in RULES, but may be in BASE or on the firewall. That may
   apply it to 10.0.0.1, or to nothing, so a plan keeps the samples either way. In listing the
   samples that change, and in judging someone else's edit, it's taken to match nothing.
+- An export warns of every rule whose name begins with reorder-tmp-.
+- With `--base` and no safe plan, a list that equals RULES is exit 0, one that equals BASE is exit
+  1, and any other is exit 5.
+- A plan may pass through the same list twice. A run that finds the firewall there goes on from the
+  later place, unless its own step has just led to the earlier one.
+- With `--base`, a step that may have been taken is still waited for until its own list shows or the
+  settle time is up. Only then is any other list judged. Finding one that's further along the plan
+  doesn't count toward the limit of ten edits.
+- A step's own rule is left out of the differences by its name, even if someone else edited or moved
+  it. If that leaves no difference to print, the error names the rule.
+- A list that's off the plan is exit 5 or 4 even if its differences can't be printed.
