@@ -1,9 +1,11 @@
 // reorder RULES SAMPLES [--dry-run] [--settle TIME] [--allow-no-etag]
+// reorder --export
 //
 // Changes a live firewall's list to the one in RULES, a rule at a time, without
 // disturbing the connections in SAMPLES. FIREWALL_URL and FIREWALL_TOKEN say how to reach it.
 import cli
 import io
+import ./export
 import ./firewall { Firewall }
 import ./inputs
 import ./output
@@ -15,14 +17,21 @@ import ./safety { Goal, is_harmless_plan }
 claim never uses network except [Firewall.read, Firewall.change]
 claim never uses Firewall.change except [runner.carry_out]
 
+const default_settle = 60s
+
 // Changes a live firewall's list one rule at a time, keeping the samples' treatment at every step.
 data Options {
-  rules: cli.File,       // the desired list, in JSON
-  samples: cli.File,     // the connections that matter, in JSON
-  dry_run: Bool,         // print the plan, and change nothing
-  settle: Settle = 60s,  // the longest that a change may take to show, if its reply is lost
-  allow_no_etag: Bool,   // send steps with no strong ETag, though one may then hit the wrong rule
+  rules: cli.File?,    // the desired list, in JSON
+  samples: cli.File?,  // the connections that matter, in JSON
+  dry_run: Bool,       // print the plan, and change nothing
+  // the longest that a change may take to show, if its reply is lost (60s by default)
+  settle: Settle?,
+  allow_no_etag: Bool,  // send steps with no strong ETag, though one may then hit the wrong rule
+  export: Bool,         // print the live list as a rules file; takes no files or other options
 }
+  where export or samples is not none, "too few arguments for RULES SAMPLES: expected 2",
+    not export or (rules is none and not dry_run and settle is none and not allow_no_etag),
+    "--export takes no files or other options"
 
 type Settle = Duration where it > 0s, "must be more than 0s"
 
@@ -48,7 +57,7 @@ fn why_no_plan(goal: Goal) -> LogLine {
   }
 }
 
-fn run(options: Options) {
+fn run(rules_file: Path, samples_file: Path, options: Options) {
   // Nothing is changed without a safe plan, or in a dry run.
   claim before Firewall.change(_, _, _) { not options.dry_run and planner.plan returned some(_) }
 
@@ -63,7 +72,7 @@ fn run(options: Options) {
       and goal.max_rules == start.max_rules
       and inputs.read_rules returned goal.desired
       and inputs.read_samples returned goal.samples
-      and settle == options.settle
+      and settle == (options.settle else default_settle)
   }
 
   // Unless the user has been warned, the plan protects every connection.
@@ -93,11 +102,7 @@ fn run(options: Options) {
   claim never uses Console.print except [io.write_stdout]
 
   (desired, samples, api) = {
-    (
-      inputs.read_rules(options.rules.path()),
-      inputs.read_samples(options.samples.path()),
-      firewall.from_env(),
-    )
+    (inputs.read_rules(rules_file), inputs.read_samples(samples_file), firewall.from_env())
   } catch e {
     fail Failure { cause: :bad_input, reason: "{e}" }
   }
@@ -132,16 +137,37 @@ fn run(options: Options) {
     fail Failure { cause: :unchanged, reason: "{e}" }
   }
 
-  runner.carry_out(api, goal, live, plan.steps, options.settle, options.allow_no_etag) catch e {
+  settle = options.settle else default_settle
+  runner.carry_out(api, goal, live, plan.steps, settle, options.allow_no_etag) catch e {
     fail Failure { cause: if e.may_have_changed { :partway } else { :unchanged }, reason: e.reason }
   }
 
   output.note("The firewall's list matches the file.")
 }
 
+fn export_list() {
+  claim Firewall.change never called
+
+  // Nothing is printed until the list has been read, and then it's that list.
+  claim before export.print(rules) { last Firewall.read returned live and rules == live.rules }
+  claim never uses io.write_stdout except [export.print]
+  claim if succeeds { export.print returned _ }
+
+  api = firewall.from_env() catch e { fail Failure { cause: :bad_input, reason: "{e}" } }
+  export.print(api.read(firewall.max_tries_per_read).rules) catch e {
+    fail Failure { cause: :unchanged, reason: "{e}" }
+  }
+}
+
 fn main() -> u8 {
   options = cli.read<Options>("reorder") catch e { return cli.report(e) }
-  run(options) catch e {
+  {
+    if options.rules is some(rules) and options.samples is some(samples) {
+      run(rules.path(), samples.path(), options)
+    } else {
+      export_list()
+    }
+  } catch e {
     return io.report(e.cause.exit_code, "reorder: {e.reason}. {e.cause.outcome}")
   }
 
