@@ -76,7 +76,7 @@ None.
 - With `--base` and no safe plan, a list that equals RULES is exit 0, one that equals BASE is exit
   1, and any other is exit 5.
 - A plan may pass through the same list twice. A run that finds the firewall there goes on from the
-  later place, unless its own step has just led to the earlier one.
+  later place, unless that list is BASE or its own step has just led to the earlier one.
 - With `--base`, a step that may have been taken is still waited for until its own list shows or the
   settle time is up. Only then is any other list judged. Finding one that's further along the plan
   doesn't count toward the limit of ten edits.

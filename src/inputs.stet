@@ -1,4 +1,4 @@
-// Reads the administrator's two files. A field that isn't known is refused, since ignoring one
+// Reads the administrator's files. A field that isn't known is refused, since ignoring one
 // could make a rule match more than its author meant.
 import error
 import io
@@ -13,6 +13,13 @@ pub fn read_rules(path: Path) -> List<Rule> {
     }
   }
 
+  read_rule_list(path, allow_mapped: false)
+}
+
+// The base says what the firewall held, and that may be a rule in mapped form.
+pub fn read_base(path: Path) -> List<Rule> { read_rule_list(path, allow_mapped: true) }
+
+fn read_rule_list(path: Path, allow_mapped: Bool) -> List<Rule> {
   rules = read_list<Rule>(path)
   var names = Set<Text>()
   for at, rule in rules {
@@ -20,6 +27,7 @@ pub fn read_rules(path: Path) -> List<Rule> {
 
     if names.has(rule.name) { fail error.other("{path}: two rules are named {rule.name}") }
     names.add(rule.name)
+    if allow_mapped { continue }
     refuse_mapped(path, rule, "source", rule.source)
     refuse_mapped(path, rule, "destination", rule.destination)
   }

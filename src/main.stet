@@ -1,15 +1,18 @@
-// reorder RULES SAMPLES [--dry-run] [--settle TIME] [--allow-no-etag]
+// reorder RULES SAMPLES [--base BASE] [--dry-run] [--settle TIME] [--allow-no-etag]
 // reorder --export
 //
 // Changes a live firewall's list to the one in RULES, a rule at a time, without
 // disturbing the connections in SAMPLES. FIREWALL_URL and FIREWALL_TOKEN say how to reach it.
 import cli
 import io
+import ./differences
 import ./export
 import ./firewall { Firewall }
 import ./inputs
 import ./output
-import ./planner
+import ./planner { Plan }
+import ./policy { Rule, has_unique_names }
+import ./progress
 import ./runner
 import ./safety { Goal, is_harmless_plan }
 
@@ -23,6 +26,7 @@ const default_settle = 60s
 data Options {
   rules: cli.File?,    // the desired list, in JSON
   samples: cli.File?,  // the connections that matter, in JSON
+  base: cli.File?,     // the list that RULES was written for; stop at anyone else's change
   dry_run: Bool,       // print the plan, and change nothing
   // the longest that a change may take to show, if its reply is lost (60s by default)
   settle: Settle?,
@@ -30,13 +34,14 @@ data Options {
   export: Bool,         // print the live list as a rules file; takes no files or other options
 }
   where export or samples is not none, "too few arguments for RULES SAMPLES: expected 2",
-    not export or (rules is none and not dry_run and settle is none and not allow_no_etag),
+    not export
+      or (rules is none and base is none and not dry_run and settle is none and not allow_no_etag),
     "--export takes no files or other options"
 
 type Settle = Duration where it > 0s, "must be more than 0s"
 
 Options is cli.Cli {
-  rules as "RULES", samples as "SAMPLES", settle as "--settle TIME"
+  rules as "RULES", samples as "SAMPLES", base as "--base BASE", settle as "--settle TIME"
 }
 
 table Cause | exit_code: u8 | outcome: LogLine {
@@ -44,6 +49,7 @@ table Cause | exit_code: u8 | outcome: LogLine {
   bad_input | 2             | "Nothing was changed."
   unchanged | 3             | "Nothing was changed."
   partway   | 4             | "The list may be partly changed. Run the command again to finish."
+  off_plan  | 5             | "Nothing was changed."
 }
 
 type Failure { cause: Cause, reason: LogLine }
@@ -57,6 +63,27 @@ fn why_no_plan(goal: Goal) -> LogLine {
   }
 }
 
+// Returns what's left of the plan for the old list. With no base, that's `live`, so it's all left.
+fn remaining_plan(goal: Goal, live: [Rule]) -> Plan {
+  proved require has_unique_names(goal.desired)
+
+  if live == goal.original {
+    return planner.plan(goal, live) else fail Failure { cause: :no_plan, reason: why_no_plan(goal) }
+  }
+
+  if live == goal.desired { return Plan { steps: [], protects: :every_connection } }
+  if planner.plan(goal, goal.original) is some(whole)
+      and progress.steps_done(goal.original, whole.steps, live) is some(done) {
+    return Plan { steps: whole.steps[done..], protects: whole.protects }
+  }
+
+  output.note_differences(differences.describe(goal.original, live))
+  fail Failure {
+    cause: :off_plan,
+    reason: "the firewall's list isn't the base or on the plan from it, so take a fresh --export",
+  }
+}
+
 fn run(rules_file: Path, samples_file: Path, options: Options) {
   // Nothing is changed without a safe plan, or in a dry run.
   claim before Firewall.change(_, _, _) { not options.dry_run and planner.plan returned some(_) }
@@ -64,10 +91,14 @@ fn run(rules_file: Path, samples_file: Path, options: Options) {
   // Only a strong ETag keeps a step from landing on another list than it was checked against.
   claim before Firewall.change(_, seen, _) { seen.etag is not none or options.allow_no_etag }
 
-  // The goal is made of the two files and the list that was read.
+  // The goal is made of the files and the list that was read.
   claim before runner.carry_out(_, goal, start, _, settle, _) {
     last Firewall.read returned start
-      and goal.original == start.rules
+      and (if options.base is none {
+        goal.original == start.rules
+      } else {
+        inputs.read_base returned goal.original
+      })
       and goal.default == start.default
       and goal.max_rules == start.max_rules
       and inputs.read_rules returned goal.desired
@@ -101,8 +132,13 @@ fn run(rules_file: Path, samples_file: Path, options: Options) {
   // Any other way to print can lose a line unnoticed, or end the run while a step is on its way.
   claim never uses Console.print except [io.write_stdout]
 
-  (desired, samples, api) = {
-    (inputs.read_rules(rules_file), inputs.read_samples(samples_file), firewall.from_env())
+  (desired, samples, base, api) = {
+    (
+      inputs.read_rules(rules_file),
+      inputs.read_samples(samples_file),
+      options.base.map(file => inputs.read_base(file.path())),
+      firewall.from_env(),
+    )
   } catch e {
     fail Failure { cause: :bad_input, reason: "{e}" }
   }
@@ -112,15 +148,14 @@ fn run(rules_file: Path, samples_file: Path, options: Options) {
   }
 
   goal = Goal {
-    original: live.rules,
+    original: base else live.rules,
     desired,
     samples,
     default: live.default,
     max_rules: live.max_rules,
   }
 
-  plan = planner.plan(goal, live.rules)
-    else fail Failure { cause: :no_plan, reason: why_no_plan(goal) }
+  plan = remaining_plan(goal, live.rules)
 
   {
     output.print_changing_samples(goal)

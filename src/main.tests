@@ -1034,8 +1034,14 @@ test "temporary and mapped rules are exported as they are, each with a warning" 
 
 test "an export takes no files or other options" {
   with_firewall(() => {
-    extra =
-      each("rules.json", "rules.json samples.json", "--dry-run", "--settle 60s", "--allow-no-etag")
+    extra = each(
+      "rules.json",
+      "rules.json samples.json",
+      "--dry-run",
+      "--settle 60s",
+      "--base rules.json",
+      "--allow-no-etag",
+    )
     run = run_command("--export {extra}")
     expect run.exit_code == 2 and run.stdout == "" and run.stderr.contains("--export")
     expect Peers.reads == 0
@@ -1079,5 +1085,195 @@ test "an export needs FIREWALL_URL" {
   scenarios.run(main, autostart: false, () => {
     run = run_command("--export")
     expect run.exit_code == 2 and run.stdout == "" and run.stderr.contains("FIREWALL_URL")
+  })
+}
+
+// ## Starting from a base
+
+fn incident() -> Rule { rule("incident deny any 198.51.100.9 any any") }
+fn web_copy() -> Rule { Rule { ..open_web(), name: "reorder-tmp-1" } }
+
+// The lists that web's move to the top goes through, from the base to the file's.
+fn lists_on_plan() -> List<List<Rule>> {
+  [
+    [ftp(), open_ssh(), open_web()],
+    [web_copy(), ftp(), open_ssh(), open_web()],
+    [web_copy(), ftp(), open_ssh()],
+    [open_web(), web_copy(), ftp(), open_ssh()],
+    [open_web(), ftp(), open_ssh()],
+  ]
+}
+
+const move_lines: List<Text> = [
+  "insert 1 reorder-tmp-1: allow tcp from any to any port 443 (temporary)\n",
+  "remove 4 web: allow tcp from any to any port 443\n",
+  "insert 1 web: allow tcp from any to any port 443\n",
+  "remove 2 reorder-tmp-1: allow tcp from any to any port 443 (temporary)\n",
+]
+
+const move_changes: List<Text> = [
+  "insert 1 reorder-tmp-1",
+  "remove 4 web",
+  "insert 1 web",
+  "remove 2 reorder-tmp-1",
+]
+
+const incident_line = "Added incident: deny any from 198.51.100.9/32 to any\n"
+const room_text = "The firewall is short of room, so only the samples are protected on the way.\n"
+const tied_command = "rules.json samples.json --base base.json"
+
+fn with_base(story: fn()) {
+  with_firewall(() => {
+    Peers.etags = :strong
+    start_from_ftp_ssh_web(lists_on_plan()[4])
+    write_file("base.json", json.encode(Peers.rules))
+    story()
+  })
+}
+
+fn reorder_from_base(options: Str = "") -> CommandResult { reorder("--base base.json {options}") }
+
+fn off_plan(stdout: Str) -> CommandResult {
+  reason = "the firewall's list isn't the base or on the plan from it, so take a fresh --export"
+  CommandResult { ..refusal(5, reason), stdout }
+}
+
+test "the same command finishes a run that stopped, and swapping the files goes back" {
+  with_base(() => {
+    write_file("base.json", run_command("--export").stdout)
+    Peers.mishaps[2] = :answer_only(FakeResponse { status: 403 })
+    stopped = reorder_from_base()
+    expect stopped.exit_code == 4 and stopped.stderr.contains("Run the command again to finish.")
+
+    expect reorder_from_base()
+      == CommandResult { stdout: "Planned 2 steps.\n" + move_lines[2..].join("") + done_text }
+    expect reorder_from_base() == CommandResult { stdout: "Planned 0 steps.\n" + done_text }
+    expect Peers.changes == move_changes
+
+    expect run_command("base.json samples.json --base rules.json").exit_code == 0
+    expect Peers.rules == [ftp(), open_ssh(), open_web()]
+  })
+}
+
+test "from any list on the plan, just the remaining steps are counted, printed and taken" {
+  with_base(() => {
+    done = each(0..=4)
+    Peers.rules = lists_on_plan()[done]
+    plan = "Planned {(4 - done).with_noun("step", "steps")}.\n" + move_lines[done..].join("")
+    expect reorder_from_base("--dry-run")
+      == CommandResult { stdout: plan + "This was a dry run, so nothing was changed.\n" }
+    expect reorder_from_base() == CommandResult { stdout: plan + done_text }
+    expect Peers.changes == move_changes[done..]
+  })
+}
+
+test "a first list that's off the plan gets no step, with or without a dry run or an ETag" {
+  with_base(() => {
+    Peers.rules = [incident(), rule("web allow tcp any any 8443"), open_ssh()]
+    Peers.etags = each(:strong, :absent)
+    expect run_command("{tied_command} {each("", "--dry-run")}") == off_plan("""
+      Added incident: deny any from 198.51.100.9/32 to any
+      Edited web: allow tcp from any to any port 8443
+      Removed ftp: allow tcp from any to any port 21
+      The order of the rules has changed.
+
+      """)
+    expect Peers.writes == 0
+  })
+}
+
+test "a list that's off the plan is exit 5 even if the output is lost" {
+  with_base(() => {
+    Peers.rules.insert(0, incident())
+    process = start_command(tied_command)
+    process.close_output()
+    expect process.wait_for_exit(1m) == 5
+  })
+}
+
+test "a run that's killed with web out of a full firewall is finished, with the warning" {
+  with_base(() => {
+    Peers.max_rules = 3
+    Peers.read_errors[1] = retry_after(5, status: 429)
+    process = start_command(tied_command)
+    wait(1s)
+    process.signal(:kill)
+    wait(5s)
+    expect Peers.changes == ["remove 3 web"]
+
+    expect reorder_from_base()
+      == CommandResult { stdout: "Planned 1 step.\n" + room_text + move_lines[2] + done_text }
+    expect reorder_from_base() == CommandResult { stdout: "Planned 0 steps.\n" + done_text }
+    expect Peers.changes == ["remove 3 web", "insert 1 web"]
+  })
+}
+
+test "the samples that change are those that the base and the file treat differently" {
+  with_firewall(() => {
+    write_file("base.json", json.encode(old_rules()))
+    Peers.refused_name = "dns"
+    expect reorder_from_base().exit_code == 4 and Peers.changes == planned_changes[..1]
+
+    Peers.refused_name = none
+    change = "Sample visitor changes from deny to allow.\n"
+    expect reorder_from_base().stdout.starts_with(change + "Planned 5 steps.\n")
+    expect reorder_from_base().stdout == change + "Planned 0 steps.\n" + done_text
+  })
+}
+
+test "with no safe plan, the base is exit 1, the file's list 0, and any other 5" {
+  with_base(() => {
+    Peers.max_rules = 3
+    write_file("samples.json", json.encode(samples()[..2]))
+    expect reorder_from_base()
+      == refusal(1, "no safe plan was found within the firewall's limit of 3 rules")
+
+    Peers.rules = lists_on_plan()[4]
+    expect reorder_from_base() == CommandResult { stdout: "Planned 0 steps.\n" + done_text }
+
+    Peers.rules = [ftp(), open_ssh()]
+    expect reorder_from_base() == off_plan("Removed web: allow tcp from any to any port 443\n")
+    expect Peers.writes == 0
+  })
+}
+
+test "a run that goes on from partway, and takes no step, says that nothing was changed" {
+  with_base(() => {
+    Peers.rules = lists_on_plan()[2]
+    Peers.mishaps[0] = :answer_only(FakeResponse { status: 429 })
+    Peers.mishaps[1] = :answer_only(FakeResponse { status: 403 })
+    run = reorder_from_base()
+    expect run.exit_code == 3 and run.stderr.ends_with("Nothing was changed.\n")
+
+    Peers.etags = :absent
+    expect run_command(tied_command)
+      == CommandResult { ..refusal(3, no_etag_text), stdout: "Planned 2 steps.\n" }
+  })
+}
+
+test "an export with a mapped rule serves as the base" {
+  with_base(() => {
+    Peers.rules.push(rule("mapped deny any ::ffff:198.51.100.7 any any"))
+    write_file("base.json", run_command("--export").stdout)
+    expect reorder_from_base().exit_code == 0 and Peers.rules == lists_on_plan()[4]
+  })
+}
+
+test "the base is read like the rules file, before FIREWALL_URL is looked for" {
+  scenarios.run(main, autostart: false, () => {
+    legacy = [21, 23].map(port => rule("legacy allow tcp any any {port}"))
+    mapped = [rule("block deny any ::ffff:203.0.113.7 any any"), open_ssh()]
+    write_file("rules.json", json.encode([open_ssh()]))
+    write_file("samples.json", json.encode([samples()[1]]))
+    expect run_command(tied_command) == refusal(2, `"base.json": no such file or folder`)
+
+    (base, complaint) = each(
+      (json.encode(legacy), `"base.json": two rules are named legacy`),
+      (json.encode(mapped).replace(`"name"`, `"on":true,"name"`), "isn't allowed here"),
+      (json.encode(mapped), "FIREWALL_URL"),
+    )
+    write_file("base.json", base)
+    run = run_command(tied_command)
+    expect run.exit_code == 2 and run.stdout == "" and run.stderr.contains(complaint)
   })
 }

@@ -54,3 +54,8 @@ pub fn print_new_plan(plan: Plan) {
   print("Someone else changed the list.")
   print_plan_summary(plan)
 }
+
+// The run is about to stop, and losing these lines mustn't hide why.
+pub fn note_differences(lines: [Text]) {
+  for line in lines { note(line) }
+}

@@ -7,7 +7,7 @@ pub type StepKind = insert | remove
 pub data Step { kind: StepKind, at: Size, rule: Rule }
 
 // What a run has to achieve. It stays the same when the run replans, so `original` is always the
-// list that the run first read.
+// base, or else the list that the run first read.
 pub data Goal {
   original: List<Rule>,
   desired: List<Rule>,
