@@ -49,10 +49,15 @@ table Cause | exit_code: u8 | outcome: LogLine {
   bad_input | 2             | "Nothing was changed."
   unchanged | 3             | "Nothing was changed."
   partway   | 4             | "The list may be partly changed. Run the command again to finish."
+  left_plan | 4             | "The list may be partly changed. Take a fresh export with --export."
   off_plan  | 5             | "Nothing was changed."
 }
 
 type Failure { cause: Cause, reason: LogLine }
+
+fn cause_of(stop: runner.Stopped) -> Cause {
+  if stop.is_off_plan { :left_plan } else if stop.may_have_changed { :partway } else { :unchanged }
+}
 
 fn why_no_plan(goal: Goal) -> LogLine {
   limit = goal.max_rules else return "no safe plan was found"
@@ -80,7 +85,7 @@ fn remaining_plan(goal: Goal, live: [Rule]) -> Plan {
   output.note_differences(differences.describe(goal.original, live))
   fail Failure {
     cause: :off_plan,
-    reason: "the firewall's list isn't the base or on the plan from it, so take a fresh --export",
+    reason: "the firewall's list isn't the base or on the plan from it, so take a fresh export",
   }
 }
 
@@ -92,7 +97,7 @@ fn run(rules_file: Path, samples_file: Path, options: Options) {
   claim before Firewall.change(_, seen, _) { seen.etag is not none or options.allow_no_etag }
 
   // The goal is made of the files and the list that was read.
-  claim before runner.carry_out(_, goal, start, _, settle, _) {
+  claim before runner.carry_out(_, goal, start, _, settle, _, _) {
     last Firewall.read returned start
       and (if options.base is none {
         goal.original == start.rules
@@ -107,7 +112,7 @@ fn run(rules_file: Path, samples_file: Path, options: Options) {
   }
 
   // Unless the user has been warned, the plan protects every connection.
-  claim before runner.carry_out(_, goal, start, steps, _, _) {
+  claim before runner.carry_out(_, goal, start, steps, _, _, _) {
     output.warn_short_of_room returned _ or is_harmless_plan(goal, start.rules, steps)
   }
 
@@ -119,8 +124,8 @@ fn run(rules_file: Path, samples_file: Path, options: Options) {
       and limit <= start.rules.size + rules.size
   }
 
-  // Every cause but :partway is reported with "Nothing was changed".
-  claim if fails Failure(failure) and failure.cause is not :partway {
+  // Every cause but these two is reported with "Nothing was changed".
+  claim if fails Failure(failure) and failure.cause is not :partway | :left_plan {
     Firewall.change never called
       or any Firewall.read(_) returned start { runner.shows_no_change(start) }
   }
@@ -173,8 +178,16 @@ fn run(rules_file: Path, samples_file: Path, options: Options) {
   }
 
   settle = options.settle else default_settle
-  runner.carry_out(api, goal, live, plan.steps, settle, options.allow_no_etag) catch e {
-    fail Failure { cause: if e.may_have_changed { :partway } else { :unchanged }, reason: e.reason }
+  runner.carry_out(
+    api,
+    goal,
+    live,
+    plan.steps,
+    settle,
+    options.allow_no_etag,
+    keep_to_plan: base is not none,
+  ) catch e {
+    fail Failure { cause: cause_of(e), reason: e.reason }
   }
 
   output.note("The firewall's list matches the file.")

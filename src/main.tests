@@ -39,6 +39,7 @@ shared type FakeFirewall {
   changes: List<Text> = [],  // those that took effect, such as "insert 6 dns"
   refused_name: Text? = none,
   writes: Int = 0,
+  rewrites: Int = 0,  // the times that someone else has replaced the list
   reads_to_fail: Int = 0,
   default: Text = "deny",
   etags: Etags = :absent,
@@ -68,6 +69,8 @@ type Mishap =
   | answer_only(FakeResponse)  // without making the change
   | then_outside_edit(Rule)    // someone else then puts this rule first
   | answer_then_land(FakeResponse, delay: Duration)
+  | rewrite_first(List<Rule>)  // someone else replaces the list, just before the write
+  | then_rewrite(List<Rule>)
 
 FakeFirewall is Peers {
   fn respond(edit self, request: PeerRequest) -> FakeResponse {
@@ -105,6 +108,7 @@ fn FakeFirewall.answer(edit self, request: PeerRequest) -> FakeResponse {
   if request.header("if-match") is none { @unguarded_writes += 1 }
   if mishap is some(:answer_only(answer)) { return answer }
   if mishap is some(:outside_edit_first(added)) { @rules.insert(0, added) }
+  if mishap is some(:rewrite_first(rules)) { @rewrite(rules) }
   if request.header("if-match") is some(etag) and (@etags != :strong or etag != @etag()) {
     return FakeResponse { status: 412 }
   }
@@ -117,6 +121,7 @@ fn FakeFirewall.answer(edit self, request: PeerRequest) -> FakeResponse {
   response = @apply(write_of(request))
   if mishap is some(:then_default_allow) { @default = "allow" }
   if mishap is some(:then_outside_edit(added)) { @rules.insert(0, added) }
+  if mishap is some(:then_rewrite(rules)) { @rewrite(rules) }
   if mishap is some(:lose_reply) { FakeResponse { status: 0 } } else { response }
 }
 
@@ -142,7 +147,12 @@ fn FakeFirewall.land_late_write(edit self) {
   }
 }
 
-fn FakeFirewall.etag(self) -> Text { "\"{@changes.size}-{@rules.size}\"" }
+fn FakeFirewall.rewrite(edit self, rules: [Rule]) {
+  @rules = rules
+  @rewrites += 1
+}
+
+fn FakeFirewall.etag(self) -> Text { "\"{@changes.size}-{@rules.size}-{@rewrites}\"" }
 
 fn FakeFirewall.listing(self, etags: Etags) -> FakeResponse {
   limit = if @max_rules is some(n) { ",\"max_rules\":{n}" } else { "" }
@@ -1134,7 +1144,7 @@ fn with_base(story: fn()) {
 fn reorder_from_base(options: Str = "") -> CommandResult { reorder("--base base.json {options}") }
 
 fn off_plan(stdout: Str) -> CommandResult {
-  reason = "the firewall's list isn't the base or on the plan from it, so take a fresh --export"
+  reason = "the firewall's list isn't the base or on the plan from it, so take a fresh export"
   CommandResult { ..refusal(5, reason), stdout }
 }
 
@@ -1275,5 +1285,128 @@ test "the base is read like the rules file, before FIREWALL_URL is looked for" {
     write_file("base.json", base)
     run = run_command(tied_command)
     expect run.exit_code == 2 and run.stdout == "" and run.stderr.contains(complaint)
+  })
+}
+
+// ## Keeping to the base's plan
+
+fn left_plan_text(changed: Str = "the list") -> Text {
+  "reorder: someone else changed {changed}. The list may be partly changed. "
+    + "Take a fresh export with --export.\n"
+}
+
+fn differences_in(run: CommandResult) -> List<Text> {
+  run.stdout.lines()
+    .filter(
+      line => line.words().first() is some("Added" | "Edited" | "Removed")
+        or line.contains("order of")
+    )
+    .map(line => "{line}\n")
+}
+
+test "a colleague's rule stops the run, and a fresh export lets another keep it" {
+  with_base(() => {
+    Peers.mishaps[1] = :outside_edit_first(incident())
+    run = reorder_from_base()
+    expect run.exit_code == 4 and run.stderr == left_plan_text()
+    expect run.stdout.ends_with(incident_line) and differences_in(run) == [incident_line]
+    expect Peers.rules == [incident(), web_copy(), ftp(), open_ssh(), open_web()]
+    expect reorder_from_base().exit_code == 5 and Peers.writes == 2
+
+    exported = run_command("--export")
+    expect exported.stderr.contains("reorder-tmp-1")
+    write_file("base.json", exported.stdout)
+    write_file("rules.json", json.encode([incident()] + lists_on_plan()[4]))
+    expect reorder_from_base().exit_code == 0
+    expect Peers.rules == [incident(), open_web(), ftp(), open_ssh()]
+  })
+}
+
+test "whether or not the step was taken, only the colleague's rule is printed, and it stays" {
+  with_base(() => {
+    step = each(0..4)
+    is_taken = each(false, true)
+    Peers.mishaps[step] = if is_taken {
+      :then_outside_edit(incident())
+    } else {
+      :outside_edit_first(incident())
+    }
+
+    run = reorder_from_base()
+    expect run.exit_code == 4 and run.stderr == left_plan_text()
+    expect differences_in(run) == [incident_line] and Peers.writes == step + 1
+    expect Peers.rules == [incident()] + lists_on_plan()[if is_taken { step + 1 } else { step }]
+  })
+}
+
+test "a rule that a colleague revokes isn't put back" {
+  with_base(() => {
+    Peers.mishaps[1] = :then_rewrite([web_copy(), open_ssh()])
+    run = reorder_from_base()
+    expect run.exit_code == 4 and Peers.rules == [web_copy(), open_ssh()]
+    expect differences_in(run) == ["Removed ftp: allow tcp from any to any port 21\n"]
+  })
+}
+
+test "if only the step's own rule differs, the error names it" {
+  with_base(() => {
+    Peers.mishaps[1] =
+      :rewrite_first([web_copy(), ftp(), open_ssh(), rule("web allow tcp any any 8443")])
+    run = reorder_from_base()
+    expect run.exit_code == 4 and run.stderr == left_plan_text("rule web")
+    expect differences_in(run).is_empty() and Peers.writes == 2
+  })
+}
+
+test "it goes on from the list before the step or any later one, and stops at an earlier one" {
+  with_base(() => {
+    step = each(0..4)
+    found = each(0..=4)
+    Peers.mishaps[step] = :rewrite_first(lists_on_plan()[found])
+    run = reorder_from_base()
+    if found < step {
+      expect run.exit_code == 4 and run.stderr.contains("fresh export")
+      expect Peers.writes == step + 1 and Peers.rules == lists_on_plan()[found]
+    } else {
+      expect run.exit_code == 0 and Peers.changes == move_changes[..step] + move_changes[found..]
+    }
+  })
+}
+
+test "after an accepted step, it goes on from any later list, even one without that step's rule" {
+  with_base(() => {
+    step = each(0..4)
+    found = each(0..=4)
+    Peers.mishaps[step] = :then_rewrite(lists_on_plan()[found])
+    run = reorder_from_base()
+    if found > step {
+      expect run.exit_code == 0 and Peers.changes == move_changes[..=step] + move_changes[found..]
+    } else {
+      expect run.exit_code == 4 and Peers.writes == step + 1
+      expect run.stderr.contains(if found == step { "accepted the step" } else { "fresh export" })
+    }
+  })
+}
+
+test "a change of the default action stops a run that has a base too" {
+  with_base(() => {
+    Peers.mishaps[1] = :then_default_allow
+    run = reorder_from_base()
+    expect run.exit_code == 4 and run.stderr.contains("default action") and Peers.writes == 2
+  })
+}
+
+test "someone who keeps taking the plan's steps doesn't end the run" {
+  with_base(() => {
+    added = List.filled_by(24, number => rule("n{number} allow udp any any 123"))
+    base = lists_on_plan()[0]
+    write_file("rules.json", json.encode(base + added))
+    for write in 0..12 {
+      Peers.mishaps[write] = :rewrite_first(base + added[..2 * write + 2])
+    }
+
+    run = reorder_from_base()
+    expect run.exit_code == 0 and Peers.writes == 12 and Peers.changes.is_empty()
+    expect run.stdout.contains("further along the plan. Replanned, with 22 steps to go.\n")
   })
 }

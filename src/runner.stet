@@ -1,12 +1,15 @@
 // Takes a plan's steps on the live firewall. It reads the list back after each one, and replans
-// whenever a reply is lost or the list isn't what it expected.
+// whenever a reply is lost or the list isn't what it expected. A run that has a base makes no new
+// plan, and stops at a list that's off its own.
 import backoff
 import error
 import tasks
+import ./differences
 import ./firewall { Firewall, Listing, Outcome, max_tries_per_read }
 import ./output
 import ./planner
 import ./policy { Rule, has_unique_names }
+import ./progress
 import ./safety {
   Goal, Step, after_step, fits, is_harmless, is_harmless_plan, is_safe, is_safe_plan,
 }
@@ -21,7 +24,7 @@ const longest_silent_wait = 1m
 
 const no_etag_reason: LogLine = "the firewall sent no strong ETag, so a step needs --allow-no-etag"
 
-pub data Stopped { reason: LogLine, may_have_changed: Bool }
+pub data Stopped { reason: LogLine, may_have_changed: Bool, is_off_plan: Bool = false }
 
 type Setbacks { failed_tries: Int = 0, outside_edits: Int = 0 }
 
@@ -49,6 +52,7 @@ pub fn carry_out(
   planned: [Step],
   settle: Duration,
   allow_no_etag: Bool,
+  keep_to_plan: Bool,
 ) {
   proved require has_unique_names(goal.desired)
   proved require is_safe_plan(goal, start.rules, planned)
@@ -120,14 +124,26 @@ pub fn carry_out(
     outcome = api.change(live, steps[0])
     if outcome is :accepted | :unknown(_, _) { may_have_changed = true }
 
+    seen = read_back(api, outcome, expected, settle) catch e {
+      fail Stopped { reason: "{e}", may_have_changed }
+    }
+
+    if seen.rules != start.rules { may_have_changed = true }
+
+    // Someone else may have taken some of the steps, as another run of the same command would.
+    var overtaken: Size? = none
+    if keep_to_plan and seen.rules != expected and seen.rules != live.rules {
+      overtaken = progress.steps_done(live.rules, steps, seen.rules)
+      if overtaken is none { fail report_off_plan(steps[0], live.rules, seen.rules) }
+    }
+
     {
-      seen = read_back(api, outcome, expected, settle)
-      if seen.rules != start.rules { may_have_changed = true }
       if seen.default != goal.default { fail error.other("someone changed the default action") }
 
       // The firewall has promised this change, so it could still land on top of any other step.
       if outcome is :accepted
           and seen.rules != goal.desired
+          and overtaken is none
           and is_missing(steps[0], live.rules, seen.rules) {
         fail error.other("the firewall accepted the step, but it isn't in the list after {settle}")
       }
@@ -139,6 +155,10 @@ pub fn carry_out(
       } else if seen.rules == live.rules {
         setbacks.count_failed_try()
         output.print_replan("The step didn't take effect", steps)
+      } else if overtaken is some(done) {
+        steps.remove_range(0, done)
+        setbacks.failed_tries = 0
+        output.print_replan("The list is further along the plan", steps)
       } else {
         setbacks.count_outside_edit()
         plan = planner.plan(goal, seen.rules) else fail error.other(
@@ -154,6 +174,19 @@ pub fn carry_out(
       fail Stopped { reason: "{e}", may_have_changed }
     }
   }
+}
+
+// The step's own rule is left out, since the step may or may not have been taken.
+fn report_off_plan(step: Step, before: [Rule], after: [Rule]) -> Stopped {
+  name = step.rule.name
+  lines = differences.describe(
+    before.filter(rule => rule.name != name),
+    after.filter(rule => rule.name != name),
+  )
+  output.note_differences(lines)
+
+  changed: LogLine = if lines.is_empty() { "rule {name}" } else { "the list" }
+  Stopped { reason: "someone else changed {changed}", may_have_changed: true, is_off_plan: true }
 }
 
 // Returns the list once the last call can no longer change it.
