@@ -5,7 +5,7 @@ import server/scenarios {
   Behavior, CommandResult, FakeResponse, PeerRequest, Peers, peer_address, run_command, set_peer,
   set_peer_behavior, start_command, wait, write_file,
 }
-import ./examples { rule, sample }
+import ./examples { SmallRule, rule, sample, small_rules, to_port }
 import ./policy { Action, Rule, Sample, treatment }
 
 with scenarios
@@ -484,18 +484,21 @@ type Seconds = Int where 0 <= it <= 5
 type Fate = taken | busy | forbidden | dropped(Doubtful) | lands(Doubtful, after: Seconds)
 type Fates = List<Fate> where it.size < 10  // Ten tries in a row would end the run.
 
+fn arrange(fates: Fates) {
+  for write, fate in fates {
+    Peers.mishaps[write] = match fate {
+      :taken => continue
+      :busy => :answer_only(retry_after(1, status: 429))
+      :forbidden => :answer_only(FakeResponse { status: 403, body: "" })
+      :dropped(status) => :answer_only(retry_after(1, status))
+      :lands(status, after) => :answer_then_land(retry_after(1, status), 1s * after)
+    }
+  }
+}
+
 test "whatever the replies, each step is taken once, and the exit code is true" (fates: Fates) {
   with_firewall(() => {
-    for write, fate in fates {
-      Peers.mishaps[write] = match fate {
-        :taken => continue
-        :busy => :answer_only(retry_after(1, status: 429))
-        :forbidden => :answer_only(FakeResponse { status: 403, body: "" })
-        :dropped(status) => :answer_only(retry_after(1, status))
-        :lands(status, after) => :answer_then_land(retry_after(1, status), 1s * after)
-      }
-    }
-
+    arrange(fates)
     run = reorder("--settle 5s")
     wait(5s)
     Peers.land_late_write()
@@ -1408,5 +1411,85 @@ test "someone who keeps taking the plan's steps doesn't end the run" {
     run = reorder_from_base()
     expect run.exit_code == 0 and Peers.writes == 12 and Peers.changes.is_empty()
     expect run.stdout.contains("further along the plan. Replanned, with 22 steps to go.\n")
+  })
+}
+
+// ## A base, when things go wrong
+
+test "with a base, whatever fails, each step is taken once, and the same command finishes" {
+  with_base(() => {
+    // In the full firewall, web is out of the list between the two steps.
+    (max_rules, changes) = each((4, move_changes), (3, ["remove 3 web", "insert 1 web"]))
+    Peers.max_rules = max_rules
+    first = simulate(() => reorder_from_base())
+    if first.exit_code == 0 { expect Peers.rules == lists_on_plan()[4] }
+    if first.stderr.contains("Nothing was changed") { expect Peers.changes.is_empty() }
+    expect not first.stderr.contains("fresh export")
+    expect reorder_from_base().exit_code == 0 and Peers.changes == changes
+  })
+}
+
+test "with a base, two people can run it at once, and neither takes the other for an editor" {
+  with_base(() => {
+    set_peer("firewall", each(:ok, :flaky(20)))
+    runs = simulate(only: [], () => tasks.map_index(2, _ => reorder_from_base()))
+    expect runs.all(run => not run.stderr.contains("fresh export"))
+
+    set_peer("firewall", :ok)
+    expect reorder_from_base().exit_code == 0 and Peers.changes == move_changes
+  })
+}
+
+test "with a base, whatever the replies, the run prints and does what it would with none" (
+  fates: Fates,
+) {
+  with_base(() => {
+    Peers.etags = :absent
+    runs = ["", "--base base.json"].map(option => {
+      Peers.rules = lists_on_plan()[0]
+      Peers.changes = []
+      Peers.writes = 0
+      arrange(fates)
+      run = reorder("--settle 5s {option}")
+      wait(5s)
+      Peers.land_late_write()
+      (run, Peers.changes)
+    })
+
+    expect runs[0] == runs[1]
+  })
+}
+
+type Room = Size where it <= 3
+
+// The runs with a base are each cut off after one step, so one starts from every list on the way.
+test "for any two lists, runs that keep stopping take just the steps of one run with no base" (
+  old_list: List<SmallRule>,
+  new_list: List<SmallRule>,
+  room: Room,
+) {
+  (base, desired) = (small_rules(old_list), small_rules(new_list))
+  with_base(() => {
+    Peers.watched = []
+    Peers.kept = []
+    Peers.rules = base
+    Peers.max_rules = max(base.size, desired.size) + room
+    write_file("base.json", run_command("--export").stdout)
+    write_file("rules.json", json.encode(desired))
+    write_file("samples.json", json.encode([to_port(1), to_port(3)]))
+    plain = reorder()
+    planned = Peers.changes
+
+    Peers.rewrite(base)
+    Peers.changes = []
+    expect reorder_from_base("--dry-run") == reorder("--dry-run")
+    for _ in 1..planned.size {
+      Peers.mishaps[Peers.writes + 1] = :answer_only(FakeResponse { status: 403 })
+      if reorder_from_base().exit_code == 0 { break }
+    }
+
+    expect reorder_from_base().exit_code == plain.exit_code
+    expect Peers.rules == if plain.exit_code == 0 { desired } else { base }
+    expect Peers.changes == planned
   })
 }
