@@ -20,6 +20,13 @@ pub fn read_rules(path: Path) -> List<Rule> {
 pub fn read_base(path: Path) -> List<Rule> { read_rule_list(path, allow_mapped: true) }
 
 fn read_rule_list(path: Path, allow_mapped: Bool) -> List<Rule> {
+  claim if succeeds { has_unique_names(result) }
+  claim if succeeds and not allow_mapped {
+    every rule in result {
+      not is_all_mapped(rule.source) and not is_all_mapped(rule.destination)
+    }
+  }
+
   rules = read_list<Rule>(path)
   var names = Set<Text>()
   for at, rule in rules {

@@ -12,9 +12,9 @@ import ./inputs
 import ./output
 import ./planner { Plan }
 import ./policy { Rule, has_unique_names }
-import ./progress
+import ./progress { is_next_step, is_on_plan, is_rest_of, list_after }
 import ./runner
-import ./safety { Goal, is_harmless_plan }
+import ./safety { Goal, is_harmless_plan, is_safe_plan }
 
 // There's no way to the firewall but those that the claims on `run` and `carry_out` are about.
 claim never uses network except [Firewall.read, Firewall.change]
@@ -71,14 +71,35 @@ fn why_no_plan(goal: Goal) -> LogLine {
 // Returns what's left of the plan for the old list. With no base, that's `live`, so it's all left.
 fn remaining_plan(goal: Goal, live: [Rule]) -> Plan {
   proved require has_unique_names(goal.desired)
+  claim if succeeds { is_safe_plan(goal, live, result.steps) }
+  claim if succeeds and result.protects is :every_connection {
+    is_harmless_plan(goal, live, result.steps)
+  }
 
+  claim if succeeds and not result.steps.is_empty() {
+    last planner.plan(goal, goal.original) returned some(whole)
+      and is_rest_of(goal.original, whole.steps, live, result.steps)
+      and every done, step in result.steps {
+        is_next_step(goal.original, whole.steps, list_after(live, result.steps, done), step)
+      }
+  }
+
+  // A list that's on the plan is never refused, so a run that stopped can be gone on with.
+  claim if fails {
+    live != goal.desired
+      and last planner.plan(goal, goal.original) returned found
+      and if found is some(whole) { not is_on_plan(goal.original, whole.steps, live) }
+  }
+
+  if live == goal.desired { return Plan { steps: [], protects: :every_connection } }
   if live == goal.original {
     return planner.plan(goal, live) else fail Failure { cause: :no_plan, reason: why_no_plan(goal) }
   }
 
-  if live == goal.desired { return Plan { steps: [], protects: :every_connection } }
   if planner.plan(goal, goal.original) is some(whole)
       and progress.steps_done(goal.original, whole.steps, live) is some(done) {
+    proof progress.rest_is_as_safe(goal, goal.original, whole.steps, done)
+    proof progress.has_same_next_steps(goal.original, whole.steps, live, whole.steps[done..])
     return Plan { steps: whole.steps[done..], protects: whole.protects }
   }
 
@@ -95,6 +116,17 @@ fn run(rules_file: Path, samples_file: Path, options: Options) {
 
   // Only a strong ETag keeps a step from landing on another list than it was checked against.
   claim before Firewall.change(_, seen, _) { seen.etag is not none or options.allow_no_etag }
+
+  // With a base, each step is the next one, for its list, of the plan that was made for the base.
+  claim before Firewall.change(_, seen, step) {
+    if options.base is not none {
+      any planner.plan(_, base) returned found {
+        inputs.read_base returned base
+          and found is some(whole)
+          and is_next_step(base, whole.steps, seen.rules, step)
+      }
+    }
+  }
 
   // The goal is made of the files and the list that was read.
   claim before runner.carry_out(_, goal, start, _, settle, _, _) {
@@ -141,7 +173,7 @@ fn run(rules_file: Path, samples_file: Path, options: Options) {
     (
       inputs.read_rules(rules_file),
       inputs.read_samples(samples_file),
-      options.base.map(file => inputs.read_base(file.path())),
+      if options.base is some(file) { inputs.read_base(file.path()) } else { none },
       firewall.from_env(),
     )
   } catch e {

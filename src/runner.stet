@@ -9,7 +9,7 @@ import ./firewall { Firewall, Listing, Outcome, max_tries_per_read }
 import ./output
 import ./planner
 import ./policy { Rule, has_unique_names }
-import ./progress
+import ./progress { is_next_step, is_rest_of }
 import ./safety {
   Goal, Step, after_step, fits, is_harmless, is_harmless_plan, is_safe, is_safe_plan,
 }
@@ -64,6 +64,13 @@ pub fn carry_out(
 
   claim before Firewall.change(_, seen, _) { seen.etag is not none or allow_no_etag }
 
+  // With a base, each step is the plan's next one for its list, and there's never another plan.
+  claim before Firewall.change(_, seen, step) {
+    if keep_to_plan {
+      is_next_step(start.rules, planned, seen.rules, step) and planner.plan never called
+    }
+  }
+
   // If the first plan harms no connection, then nor does any step, until a new plan warns of that.
   claim before Firewall.change(_, seen, step) {
     if is_harmless_plan(goal, start.rules, planned) and not (output.warn_short_of_room returned _) {
@@ -104,6 +111,7 @@ pub fn carry_out(
   var live = start, steps = copy planned, setbacks = Setbacks {}, may_have_changed = false
   while not steps.is_empty() {
     invariant is_safe_plan(goal, live.rules, steps)
+    invariant if keep_to_plan { is_rest_of(start.rules, planned, live.rules, steps) }
     invariant if is_harmless_plan(goal, start.rules, planned) {
       output.warn_short_of_room returned _ or is_harmless_plan(goal, live.rules, steps)
     }
@@ -156,6 +164,8 @@ pub fn carry_out(
         setbacks.count_failed_try()
         output.print_replan("The step didn't take effect", steps)
       } else if overtaken is some(done) {
+        proof progress.rest_is_as_safe(goal, live.rules, steps, done)
+        proof progress.goes_on(start.rules, planned, live.rules, steps, done)
         steps.remove_range(0, done)
         setbacks.failed_tries = 0
         output.print_replan("The list is further along the plan", steps)
@@ -178,6 +188,8 @@ pub fn carry_out(
 
 // The step's own rule is left out, since the step may or may not have been taken.
 fn report_off_plan(step: Step, before: [Rule], after: [Rule]) -> Stopped {
+  claim result.may_have_changed
+
   name = step.rule.name
   lines = differences.describe(
     before.filter(rule => rule.name != name),
