@@ -29,9 +29,7 @@ fn read_rule_list(path: Path, allow_mapped: Bool) -> List<Rule> {
 
   rules = read_list<Rule>(path)
   var names = Set<Text>()
-  for at, rule in rules {
-    invariant every earlier in rules[..at] { names.has(earlier.name) }
-
+  for rule in rules {
     if names.has(rule.name) { fail error.other("{path}: two rules are named {rule.name}") }
     names.add(rule.name)
     if allow_mapped { continue }
