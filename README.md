@@ -29,11 +29,12 @@ settle time, and announces any wait of over a minute after a step.
 
 | Exit code | Meaning |
 |-|-|
-| 0 | The list matches the file, or a dry run found a plan. |
+| 0 | The list matches the file, a dry run found a plan, or the list was exported. |
 | 1 | No safe plan was found. Nothing was changed. |
 | 2 | A file, an option or a setting is wrong. Nothing was changed. |
 | 3 | The firewall couldn't be read or reached, or sent no strong ETag, or turned the first step away with a 4xx, or the output couldn't be written. Nothing was changed. |
-| 4 | It stopped partway, and may have left temporary rules. Run it again to finish. |
+| 4 | It stopped partway, and may have left temporary rules. Run it again to finish, unless the error asks for a fresh export. |
+| 5 | With `--base`, the list isn't on the plan. Nothing was changed. |
 
 **A step is only sent if its list came with a strong ETag,** since nothing else can stop a position
 from shifting between a read and a step. Otherwise the run stops before that step, and a dry run
@@ -48,8 +49,56 @@ The command can't tell when either will happen. So with that option, let only on
 time, give `--settle` the firewall's longest delay, and after killing a run, wait that long before
 the next.
 
+## Tying a change to the list that it was written for
+A plain run makes the list match the file, and so undoes whatever a colleague has done since the
+file was written. To stop instead, export the list, and name that export as the base:
+
+    $ tmp/main --export > base.json
+    $ cp base.json rules.json                                        # then edit rules.json
+    $ tmp/main rules.json samples.json --base base.json --dry-run    # have this approved
+    $ tmp/main rules.json samples.json --base base.json
+
+To go back afterward, swap the two files:
+
+    $ tmp/main base.json samples.json --base rules.json
+
+`--export` prints the live list as a rules file, one rule on each line. It needs no ETag, and takes
+no files or other options. Temporary rules and rules inside `::ffff:0:0/96` are exported as they
+are, each with a warning on standard error.
+
+With `--base`, the plan is the one for a firewall that holds BASE, and BASE is the old list for the
+samples. A list is *on the plan* if it equals BASE, RULES, or the list after one of the steps. From
+such a list, the run takes just the remaining steps, so the same command finishes a run that was
+stopped or killed. Otherwise it sends no more steps, undoes nothing, and prints the differences:
+
+    Added incident: deny any from 198.51.100.9/32 to any
+    Edited web: allow tcp from any to any port 8443
+    Removed ftp: allow tcp from any to any port 21
+    The order of the rules has changed.
+
+If that's the first list it reads, these are the differences from BASE, and it exits with 5. During
+the run they're from the list before the step, leaving out that step's own rule, and it exits with
+4. There, a list that's earlier on the plan stops it too.
+
+**To recover after someone's edit,**
+1. Take a fresh export as the new base. Keep the old one, since comparing them shows all that has
+   changed.
+2. Put the colleague's changes into RULES. Leave out any reorder-tmp rules, and the run will remove
+   them. A rule that a stopped run was moving may be missing from the export, so keep it in RULES.
+3. Do the dry run again, and then the run.
+
+To give up a change that stopped partway, use a fresh export as the base and the old base as RULES.
+
+**The limits:**
+- The default action isn't in an export, so a change to it before the run goes unnoticed.
+- The plan is made again by each run. A changed limit, default action or samples file can change
+  it, so it may not be the one that was approved, and a stopped run's list may be off it.
+- An edit that leaves the list on the plan may pass for the command's own.
+- Going back is a change like any other, so in a full firewall it may have no safe plan. And a rule
+  inside `::ffff:0:0/96` has to be rewritten as IPv4 before an export can serve as RULES.
+
 ## The files
-Both are JSON lists, as in demo/. Every field is required, except that an icmp sample has no port.
+All are JSON lists, as in demo/. Every field is required, except that an icmp sample has no port.
 
 | Field | In a rule | In a sample |
 |-|-|-|
@@ -62,6 +111,7 @@ Both are JSON lists, as in demo/. Every field is required, except that an icmp s
 
 A rule's source or destination can't lie wholly inside `::ffff:0:0/96`, since a firewall may apply a
 rule for ::ffff:10.0.0.1 to nothing. Write it as IPv4. Wider networks such as `::/0` are valid.
+BASE is read like RULES, except that it may have such rules.
 
 ## The firewall's interface
 Positions count from 1. Each call has the token as `Authorization: Bearer`.
@@ -97,7 +147,7 @@ Proved of the plan:
 - A rule matches a connection exactly when the protocol fits, the port is in its range, and each
   address is of its network's family and has its prefix. That's for valid networks, and reading one
   from text is proved to give no others. A sample's ::ffff:10.0.0.1 counts as 10.0.0.1.
-- No rule that's accepted from the file has a source or destination wholly inside `::ffff:0:0/96`.
+- No rule that's accepted from RULES has a source or destination wholly inside `::ffff:0:0/96`.
 
 Proved of a run:
 - No step is sent in a dry run, or before a safe plan has been found.
@@ -113,6 +163,11 @@ Proved of a run:
 - Outside a dry run, it only succeeds once the list that was last read equals the file's, in order.
 - If a run tries any step and then says "Nothing was changed", each step got a 4xx or never left,
   and every list that it read had the same rules.
+- With `--base`, each step that's sent is the next one, for the list last read, of the plan that was
+  made for BASE. So none is sent for a list that's off the plan.
+- With `--base`, a first list that equals RULES, or that a safe plan for BASE passes through, is
+  never refused as being off the plan.
+- `--export` sends no step, and writes nothing to standard output until it has read the list.
 
 Only tested:
 - Reading the files and the firewall's list, the rest of each HTTP call, the exit codes and
@@ -125,7 +180,11 @@ Only tested:
 - That the list last read is still the live one. That rests on the firewall obeying
   `If-Match`, or with `--allow-no-etag` on changes landing within the settle time. It's simulated
   with lost replies, late changes, kills and two runs at once.
-- That another run finishes one that stopped.
+- That another run finishes one that stopped, with `--base` or without.
+- That an export reads back as the same list, and which differences are printed.
+- With `--base`, that a run goes on from a list that's further along the plan, and stops at one
+  that's earlier.
 - Size. A plan to reverse 5,000 rules with 5,000 samples takes about 4 s, or 18 s with only one
   place free. The search slows as more rules match each sample: in a full firewall, 1,000 rules
-  that all match 1,000 samples take about 6 s.
+  that all match 1,000 samples take about 6 s. With `--base`, finding a list's place among 20,000
+  steps takes a second or so.
