@@ -1,7 +1,9 @@
 # Notes
 
 ## Open questions about the spec
-None.
+- May `--time-limit` end a run while a step with no ETag could still land? The ticket says to stop
+  within about a second, but a rerun could then send that step again and remove the wrong rule,
+  against rule 4. So in just that case, the run goes on waiting, for at most the settle time.
 
 ## Rules that must always hold
 1. A sample that the old and new lists treat alike gets that treatment at every step.
@@ -22,6 +24,9 @@ None.
 11. With `--base`, every step sent is the plan's next one for the list last read. None is sent for a
     list that's off the plan.
 12. `--export` changes nothing, and prints nothing on standard output but the list.
+13. With `--time-limit`, no step is sent after the time is up.
+14. A run that the limit doesn't stop takes the same steps, and prints the same lines, as it would
+    without the option.
 
 ## Other rules
 - The firewall's interface is the one in README.md. A rule's name is unique in its list, and the
@@ -47,7 +52,7 @@ None.
   a minute in all.
 - After a step, the run rereads until the step shows or the settle time is up, and then has 6 more
   tries to read the list. After a 4xx it has just those 6. It waits out each Retry-After between
-  them, however long, and stops at once if the last try fails.
+  them, however long, and stops at once if the last try fails. `--time-limit` cuts all this short.
 - Only a 4xx shows that a step that was sent wasn't taken. A 5xx, even with Retry-After, a redirect,
   a 408 or a 499 counts as a lost reply, and the settle time starts after any Retry-After.
 - A step that the firewall accepted is never sent again. If it doesn't show in time, the run stops,
@@ -83,3 +88,16 @@ None.
 - A step's own rule is left out of the differences by its name, even if someone else edited or moved
   it. If that leaves no difference to print, the error names the rule.
 - A list that's off the plan is exit 5 or 4 even if its differences can't be printed.
+- A step whose call is cut off by `--time-limit` counts as a lost reply, so that's exit 4 even for
+  the first step, unless the call never left.
+- Only a Retry-After stops a run before its time is up. The run's own pauses last until then.
+- The steps to go include one whose reply was lost. They leave out one that was accepted, unless the
+  list has been read since then. So a run may exit with 4 and "0 steps to go".
+- A run that the limit stops exits with 0 if the last list that it could read matches the file, even
+  if it was still waiting for its step to show.
+- A dry run with steps to show exits with 3 if its time is up before it has printed them.
+- The limit also ends a wait for a file that's a pipe, or for a reader of the output. It doesn't cut
+  short the differences, or the output of a run whose first list matches the file.
+- Past the limit, a step with no ETag is waited for until the settle time has passed since its call
+  ended, whatever Retry-After said. After a Retry-After that ends past the limit, it isn't looked
+  for, so that takes the whole time.
