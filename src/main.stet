@@ -1,10 +1,12 @@
-// reorder RULES SAMPLES [--base BASE] [--dry-run] [--settle TIME] [--allow-no-etag]
+// reorder RULES SAMPLES [--base BASE] [--dry-run] [--settle TIME] [--time-limit TIME]
+//   [--allow-no-etag]
 // reorder --export
 //
 // Changes a live firewall's list to the one in RULES, a rule at a time, without
 // disturbing the connections in SAMPLES. FIREWALL_URL and FIREWALL_TOKEN say how to reach it.
 import cli
 import io
+import ./deadline { Deadline, TimeUp }
 import ./differences
 import ./export
 import ./firewall { Firewall }
@@ -29,19 +31,28 @@ data Options {
   base: cli.File?,     // the list that RULES was written for; stop at anyone else's change
   dry_run: Bool,       // print the plan, and change nothing
   // the longest that a change may take to show, if its reply is lost (60s by default)
-  settle: Settle?,
+  settle: Time?,
+  time_limit: Time?,    // send no step after this long, and stop
   allow_no_etag: Bool,  // send steps with no strong ETag, though one may then hit the wrong rule
   export: Bool,         // print the live list as a rules file; takes no files or other options
 }
   where export or samples is not none, "too few arguments for RULES SAMPLES: expected 2",
     not export
-      or (rules is none and base is none and not dry_run and settle is none and not allow_no_etag),
-    "--export takes no files or other options"
+      or (rules is none
+        and base is none
+        and not dry_run
+        and settle is none
+        and time_limit is none
+        and not allow_no_etag), "--export takes no files or other options"
 
-type Settle = Duration where it > 0s, "must be more than 0s"
+type Time = Duration where it > 0s, "must be more than 0s"
 
 Options is cli.Cli {
-  rules as "RULES", samples as "SAMPLES", base as "--base BASE", settle as "--settle TIME"
+  rules as "RULES",
+  samples as "SAMPLES",
+  base as "--base BASE",
+  settle as "--settle TIME",
+  time_limit as "--time-limit TIME"
 }
 
 table Cause | exit_code: u8 | outcome: LogLine {
@@ -129,7 +140,7 @@ fn run(rules_file: Path, samples_file: Path, options: Options) {
   }
 
   // The goal is made of the files and the list that was read.
-  claim before runner.carry_out(_, goal, start, _, settle, _, _) {
+  claim before runner.carry_out(_, goal, start, _, settle, _, _, _) {
     last Firewall.read returned start
       and (if options.base is none {
         goal.original == start.rules
@@ -144,7 +155,7 @@ fn run(rules_file: Path, samples_file: Path, options: Options) {
   }
 
   // Unless the user has been warned, the plan protects every connection.
-  claim before runner.carry_out(_, goal, start, steps, _, _, _) {
+  claim before runner.carry_out(_, goal, start, steps, _, _, _, _) {
     output.warn_short_of_room returned _ or is_harmless_plan(goal, start.rules, steps)
   }
 
@@ -169,6 +180,7 @@ fn run(rules_file: Path, samples_file: Path, options: Options) {
   // Any other way to print can lose a line unnoticed, or end the run while a step is on its way.
   claim never uses Console.print except [io.write_stdout]
 
+  deadline = Deadline.after(options.time_limit)
   (desired, samples, base, api) = {
     (
       inputs.read_rules(rules_file),
@@ -193,6 +205,9 @@ fn run(rules_file: Path, samples_file: Path, options: Options) {
   }
 
   plan = remaining_plan(goal, live.rules)
+  if not plan.steps.is_empty() and deadline.is_up() {
+    fail Failure { cause: :unchanged, reason: TimeUp {}.with_steps_left(plan.steps.size) }
+  }
 
   {
     output.print_changing_samples(goal)
@@ -218,6 +233,7 @@ fn run(rules_file: Path, samples_file: Path, options: Options) {
     settle,
     options.allow_no_etag,
     keep_to_plan: base is not none,
+    deadline,
   ) catch e {
     fail Failure { cause: cause_of(e), reason: e.reason }
   }

@@ -1052,6 +1052,7 @@ test "an export takes no files or other options" {
       "rules.json samples.json",
       "--dry-run",
       "--settle 60s",
+      "--time-limit 10m",
       "--base rules.json",
       "--allow-no-etag",
     )
@@ -1491,5 +1492,59 @@ test "for any two lists, runs that keep stopping take just the steps of one run 
     expect reorder_from_base().exit_code == plain.exit_code
     expect Peers.rules == if plain.exit_code == 0 { desired } else { base }
     expect Peers.changes == planned
+  })
+}
+
+// ## A time limit
+
+const partway_text = "The list may be partly changed. Run the command again to finish.\n"
+
+test "the time limit is a time of more than 0s, and is judged before FIREWALL_URL is looked for" {
+  scenarios.run(main, autostart: false, () => {
+    write_file("rules.json", json.encode([open_ssh()]))
+    write_file("samples.json", json.encode([samples()[1]]))
+    write_file("base.json", "[]")
+    (arguments, complaint) = each(
+      ("{tied_command} --dry-run --time-limit 10m", "FIREWALL_URL"),
+      ("rules.json samples.json --time-limit 1us", "FIREWALL_URL"),
+      ("rules.json samples.json --time-limit 0s", "more than 0s"),
+      ("rules.json samples.json --time-limit soon", "--time-limit"),
+      ("--export --time-limit 10m", "--export"),
+    )
+    run = run_command(arguments)
+    expect run.exit_code == 2 and run.stdout == "" and run.stderr.contains(complaint)
+  })
+}
+
+test "a wait that fits in the time limit changes nothing that the run does or prints" {
+  with_base(() => {
+    runs = ["", "--time-limit 10s"].map(option => {
+      Peers.rewrite(lists_on_plan()[0])
+      Peers.mishaps[Peers.writes + 1] = :answer_only(retry_after(1, status: 429))
+      reorder(option)
+    })
+
+    expect runs[0] == runs[1] and runs[1].exit_code == 0
+    expect runs[1].stdout.count(move_lines[1]) == 2 and Peers.rules == lists_on_plan()[4]
+  })
+}
+
+test "with no ETag, the time limit lets a slow step show, and no other is printed or sent" {
+  with_base(() => {
+    Peers.etags = :absent
+    step = each(0..4)
+    Peers.mishaps[step] = :answer_then_land(FakeResponse { status: 202 }, 5s)
+    run = reorder("--time-limit 2s {each("", "--base base.json")}")
+    expect Peers.changes == move_changes[..=step] and Peers.writes == step + 1
+
+    printed = "Planned 4 steps.\n" + move_lines[..=step].join("")
+    left = (3 - step).with_noun("step", "steps")
+    expect run
+      == if step == 3 {
+        CommandResult { stdout: printed + done_text }
+      } else {
+        stderr = "reorder: the --time-limit is up, with {left} to go. {partway_text}"
+        CommandResult { exit_code: 4, stdout: printed, stderr }
+      }
   })
 }

@@ -4,6 +4,7 @@
 import backoff
 import error
 import tasks
+import ./deadline { Deadline, TimeUp }
 import ./differences
 import ./firewall { Firewall, Listing, Outcome, max_tries_per_read }
 import ./output
@@ -53,6 +54,7 @@ pub fn carry_out(
   settle: Duration,
   allow_no_etag: Bool,
   keep_to_plan: Bool,
+  deadline: Deadline,
 ) {
   proved require has_unique_names(goal.desired)
   proved require is_safe_plan(goal, start.rules, planned)
@@ -128,7 +130,11 @@ pub fn carry_out(
     var expected = copy live.rules
     steps[0].apply(edit expected)
 
-    output.print_step(goal, steps[0]) catch e { fail Stopped { reason: "{e}", may_have_changed } }
+    announce(goal, steps[0], deadline) catch e {
+      TimeUp(up) = e else fail Stopped { reason: "{e}", may_have_changed }
+      fail Stopped { reason: up.with_steps_left(steps.size), may_have_changed }
+    }
+
     outcome = api.change(live, steps[0])
     if outcome is :accepted | :unknown(_, _) { may_have_changed = true }
 
@@ -184,6 +190,13 @@ pub fn carry_out(
       fail Stopped { reason: "{e}", may_have_changed }
     }
   }
+}
+
+// Printing can take any time, if the output's reader is slow. So the time is checked after it too.
+fn announce(goal: Goal, step: Step, deadline: Deadline) {
+  if deadline.is_up() { fail TimeUp {} }
+  output.print_step(goal, step)
+  if deadline.is_up() { fail TimeUp {} }
 }
 
 // The step's own rule is left out, since the step may or may not have been taken.
