@@ -16,11 +16,24 @@ pub fn Deadline.left(self) -> Duration {
 
 pub fn Deadline.is_up(self) -> Bool { @left() == 0s }
 
+pub fn Deadline.falls_within(self, wait: Duration) -> Bool {
+  @at is some(at) and wait > 0s and Clock.monotonic() + wait > at
+}
+
+// Returns none if there's time to go on, after the wait that the firewall has asked for.
+pub fn Deadline.reason_to_stop(self, asked_wait: Duration) -> TimeUp? {
+  if @falls_within(asked_wait) { return TimeUp { asked_wait } }
+  if @is_up() { TimeUp {} } else { none }
+}
+
 // Why the limit stops a run.
-pub data TimeUp {}
+pub data TimeUp { asked_wait: Duration? = none }
 
 pub TimeUp is Shown {
-  fn text(self) -> LogLine { "the --time-limit is up" }
+  fn text(self) -> LogLine {
+    wait = @asked_wait else return "the --time-limit is up"
+    "the firewall asked for a wait of {wait}, which would end after the --time-limit"
+  }
 }
 
 pub fn TimeUp.with_steps_left(self, count: Int) -> LogLine {

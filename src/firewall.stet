@@ -1,7 +1,9 @@
 // The hosted firewall's HTTP interface, which README.md describes.
 import json { Json }
 import system
+import tasks
 import web { Http }
+import ./deadline { Deadline }
 import ./policy { Action, Rule }
 import ./safety { Step }
 
@@ -31,16 +33,14 @@ pub Unread is Shown {
   fn text(self) -> LogLine { @reason }
 }
 
-// Between tries, the HTTP client obeys a short Retry-After in silence, and gives up at a long one.
-pub fn Firewall.read(self, tries: Int) -> Listing {
-  retry = web.Retry { max_attempts: tries, statuses: [408, 429, 500, 502, 503, 504] }
+pub fn Firewall.read(self, tries: Int, deadline: Deadline) -> Listing {
   call = web.Request {
     headers: [("cache-control", "no-cache")],
     max_body: system.no_limit,
     truncate_body: true,
   }
 
-  sent = web.Client { ..@api, retry }.send("/rules", call)
+  sent = @fetch(call, tries, deadline)
   wait = asked_wait(sent)
   is_worth_retrying = wait is not none or web.verdict(call, sent) is :retry(_) | :busy(_)
   response = sent.require_success(call) catch e {
@@ -55,6 +55,25 @@ pub fn Firewall.read(self, tries: Int) -> Listing {
 
   tag = response.header("etag") else return listing
   Listing { ..listing, etag: StrongEtag.of(tag) }
+}
+
+// Between tries, the HTTP client obeys a short Retry-After in silence, and gives up at a long one.
+// It's canceled rather than given the deadline, since it would then give up early with no sign that
+// the time limit was why.
+fn Firewall.fetch(self, call: web.Request, tries: Int, deadline: Deadline) -> web.SendResult {
+  retry = web.Retry { max_attempts: tries, statuses: [408, 429, 500, 502, 503, 504] }
+  var asks_too_much: web.SendResult? = none
+  last = tasks.cancel_when(
+    () => web.with_retries(call, retry, () => {
+      sent = @api.send("/rules", call)
+      if not deadline.falls_within(asked_wait(sent) else 0s) { return sent }
+      asks_too_much = sent
+      :canceled(none)  // This is never tried again.
+    }),
+    () => { _ = tasks.sleep(deadline.left()) },
+  )
+
+  asks_too_much else last
 }
 
 // What's known of a change once its call has ended. `unknown` may still take effect later. `wait`

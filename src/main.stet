@@ -170,7 +170,7 @@ fn run(rules_file: Path, samples_file: Path, options: Options) {
   // Every cause but these two is reported with "Nothing was changed".
   claim if fails Failure(failure) and failure.cause is not :partway | :left_plan {
     Firewall.change never called
-      or any Firewall.read(_) returned start { runner.shows_no_change(start) }
+      or any Firewall.read(_, _, _) returned start { runner.shows_no_change(start) }
   }
 
   claim if succeeds and not options.dry_run {
@@ -192,7 +192,11 @@ fn run(rules_file: Path, samples_file: Path, options: Options) {
     fail Failure { cause: :bad_input, reason: "{e}" }
   }
 
-  live = api.read(firewall.max_tries_per_read) catch e {
+  live = api.read(firewall.max_tries_per_read, deadline) catch e {
+    if deadline.reason_to_stop(e.wait) is some(up) {
+      fail Failure { cause: :unchanged, reason: "{up}" }
+    }
+
     fail Failure { cause: :unchanged, reason: "{e}" }
   }
 
@@ -250,7 +254,7 @@ fn export_list() {
   claim if succeeds { export.print returned _ }
 
   api = firewall.from_env() catch e { fail Failure { cause: :bad_input, reason: "{e}" } }
-  export.print(api.read(firewall.max_tries_per_read).rules) catch e {
+  export.print(api.read(firewall.max_tries_per_read, Deadline {}).rules) catch e {
     fail Failure { cause: :unchanged, reason: "{e}" }
   }
 }

@@ -1548,3 +1548,56 @@ test "with no ETag, the time limit lets a slow step show, and no other is printe
       }
   })
 }
+
+// Runs the command, and expects it to end within a moment of `time`.
+fn reorder_for(time: Duration, options: Str) -> CommandResult {
+  began = Clock.now()
+  process = start_command(command(options))
+  exit_code = process.wait_for_exit(time + 300ms) else panic("the run is still going")
+  expect Clock.now() - began >= time
+  CommandResult { exit_code, stdout: process.stdout(), stderr: process.stderr() }
+}
+
+fn long_wait_text(seconds: Int) -> Text {
+  "the firewall asked for a wait of {seconds}s, which would end after the --time-limit"
+}
+
+test "a first read that's never answered, or is still being tried, ends when the time is up" {
+  with_base(() => {
+    (response, limit) = each<(scenarios.PeerResponse, Duration)>(
+      (:stall, 2s),
+      (:stall, 25s),
+      (:status(500), 1s),
+      (:down, 1s),
+    )
+    set_peer("firewall", response)
+    run = reorder_for(limit, "--time-limit {limit} {each("", "--dry-run")}")
+    expect run.exit_code == 3 and run.stdout == ""
+    expect run.stderr.ends_with(refusal(3, "the --time-limit is up").stderr)
+  })
+}
+
+test "the first read waits as it's asked to, until a wait would end after the time limit" {
+  with_base(() => {
+    (seconds, reads) = each((4, 3), (11, 1), (3600, 1))
+    status = each(429, 503)
+    for number in 0..6 { Peers.read_errors[number] = retry_after(seconds, status) }
+    expect reorder_for(1s * seconds * (reads - 1), "--time-limit 10s")
+      == refusal(3, long_wait_text(seconds))
+    expect Peers.reads == reads
+  })
+}
+
+test "a first read that gives up by itself doesn't blame the time limit" {
+  with_base(() => {
+    (error, limit) = each(
+      (FakeResponse { status: 401 }, 1s),
+      (FakeResponse { status: 500 }, 4s),
+      (retry_after(120, status: 429), 10m),
+    )
+    for number in 0..12 { Peers.read_errors[number] = error }
+    run = reorder("--time-limit {limit}")
+    wait(120s)
+    expect run == reorder() and run.exit_code == 3
+  })
+}

@@ -253,7 +253,7 @@ fn read_when_settled(api: Firewall, expected: [Rule], settle: Duration) -> Listi
     invariant is_each_wait_over()
 
     var asked_wait = 0s
-    seen: Listing? = api.read(tries: 1) catch e {
+    seen: Listing? = api.read(tries: 1, Deadline {}) catch e {
       asked_wait = e.wait
       none
     }
@@ -272,14 +272,14 @@ fn read_patiently(api: Firewall) -> Listing {
   for _ in 1..max_tries_per_read {
     invariant is_each_wait_over()
 
-    return api.read(tries: 1) catch e {
+    return api.read(tries: 1, Deadline {}) catch e {
       if not e.is_worth_retrying { fail e }
       wait_to_reread(max(e.wait, pauses.next_delay()))
       continue
     }
   }
 
-  api.read(tries: 1)
+  api.read(tries: 1, Deadline {})
 }
 
 fn wait_to_reread(wait: Duration) {
