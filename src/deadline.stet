@@ -1,8 +1,12 @@
 // The time by which a run has to stop.
 import system
 
-// With no time limit, `at` is none.
-pub data Deadline { at: MonotonicTime? = none }
+// With no time limit, `at` is none. The run may go on waiting until `overtime_until`, if that's
+// later, but not for the firewall's Retry-After.
+pub data Deadline {
+  at: MonotonicTime? = none,
+  overtime_until: MonotonicTime = MonotonicTime.distant_past(),
+}
 
 pub fn Deadline.after(limit: Duration?) -> Deadline {
   time = limit else return Deadline {}
@@ -11,7 +15,7 @@ pub fn Deadline.after(limit: Duration?) -> Deadline {
 
 pub fn Deadline.left(self) -> Duration {
   at = @at else return forever
-  max(at - Clock.monotonic(), 0s)
+  max(max(at, @overtime_until) - Clock.monotonic(), 0s)
 }
 
 pub fn Deadline.is_up(self) -> Bool { @left() == 0s }
@@ -24,6 +28,10 @@ pub fn Deadline.falls_within(self, wait: Duration) -> Bool {
 pub fn Deadline.reason_to_stop(self, asked_wait: Duration) -> TimeUp? {
   if @falls_within(asked_wait) { return TimeUp { asked_wait } }
   if @is_up() { TimeUp {} } else { none }
+}
+
+pub fn Deadline.check(self, asked_wait: Duration = 0s) {
+  if @reason_to_stop(asked_wait) is some(up) { fail up }
 }
 
 // Why the limit stops a run.

@@ -9,7 +9,7 @@ import ./safety { Step }
 
 pub const max_tries_per_read = 6
 
-const usual_wait = 1s
+const longest_call = 10s
 
 pub type Firewall { api: web.Client }
 
@@ -77,16 +77,16 @@ fn Firewall.fetch(self, call: web.Request, tries: Int, deadline: Deadline) -> we
 }
 
 // What's known of a change once its call has ended. `unknown` may still take effect later. `wait`
-// is how long to leave the firewall alone.
+// is how long the firewall asked to be left alone.
 pub type Outcome =
   | accepted
   | unknown(LogLine, wait: Duration)
-  | not_now(LogLine, wait: Duration)
+  | not_now(LogLine, wait: Duration?)
   | refused(LogLine)
 
 // `seen` is the list that the step's position refers to. If it came with an ETag, the firewall
 // refuses the step once that list is out of date.
-pub fn Firewall.change(self, seen: Listing, step: Step) -> Outcome {
+pub fn Firewall.change(self, seen: Listing, step: Step, deadline: Deadline) -> Outcome {
   // The HTTP client never repeats a step by itself.
   claim Http.send.calls.size <= 1
 
@@ -113,12 +113,14 @@ pub fn Firewall.change(self, seen: Listing, step: Step) -> Outcome {
     :remove => web.Request { method: "DELETE", headers, effect: :once }
   }
 
-  sent = @api.send("/rules/{step.at + 1}", web.Request { ..call, truncate_body: true })
+  // A connection that's slow to open mustn't carry the step after the deadline.
+  timeout = min(longest_call, deadline.left())
+  sent = @api.send("/rules/{step.at + 1}", web.Request { ..call, timeout, truncate_body: true })
   if sent.status() is some(200..=299) { return :accepted }
 
   if may_take_effect(sent) { return :unknown(describe(sent), asked_wait(sent) else 0s) }
   if sent is :not_sent(_) or sent.status() is some(409 | 412 | 429) {
-    return :not_now(describe(sent), asked_wait(sent) else usual_wait)
+    return :not_now(describe(sent), asked_wait(sent))
   }
 
   :refused(describe(sent))

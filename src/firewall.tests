@@ -6,8 +6,8 @@ test "a step that never left can be tried again, but one that timed out may stil
   seen = Listing { rules: [step.rule], default: :deny, max_rules: none }
 
   Http.send.answer_next(:ok(:not_sent(:timed_out)))
-  expect api.change(seen, step) is :not_now(_, _)
+  expect api.change(seen, step, Deadline {}) is :not_now(_, _)
 
   Http.send.answer_next(:ok(:timed_out))
-  expect api.change(seen, step) is :unknown(_, _)
+  expect api.change(seen, step, Deadline {}) is :unknown(_, _)
 }

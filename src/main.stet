@@ -123,13 +123,13 @@ fn remaining_plan(goal: Goal, live: [Rule]) -> Plan {
 
 fn run(rules_file: Path, samples_file: Path, options: Options) {
   // Nothing is changed without a safe plan, or in a dry run.
-  claim before Firewall.change(_, _, _) { not options.dry_run and planner.plan returned some(_) }
+  claim before Firewall.change(_, _, _, _) { not options.dry_run and planner.plan returned some(_) }
 
   // Only a strong ETag keeps a step from landing on another list than it was checked against.
-  claim before Firewall.change(_, seen, _) { seen.etag is not none or options.allow_no_etag }
+  claim before Firewall.change(_, seen, _, _) { seen.etag is not none or options.allow_no_etag }
 
   // With a base, each step is the next one, for its list, of the plan that was made for the base.
-  claim before Firewall.change(_, seen, step) {
+  claim before Firewall.change(_, seen, step, _) {
     if options.base is not none {
       any planner.plan(_, base) returned found {
         inputs.read_base returned base

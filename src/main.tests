@@ -1601,3 +1601,128 @@ test "a first read that gives up by itself doesn't blame the time limit" {
     expect run == reorder() and run.exit_code == 3
   })
 }
+
+// ## A time limit, once a step has been sent
+
+fn stopped_partway(reason: Str, steps_left: Int) -> Text {
+  "reorder: {reason}, with {steps_left.with_noun("step", "steps")} to go. {partway_text}"
+}
+
+test "a step's wait that won't fit stops the run at once, and the same command finishes" {
+  with_base(() => {
+    Peers.mishaps[2] = :answer_only(retry_after(3600, status: 429))
+    expect reorder_for(0s, "--base base.json --time-limit 10m") == CommandResult {
+      exit_code: 4,
+      stdout: "Planned 4 steps.\n" + move_lines[..3].join(""),
+      stderr: stopped_partway(long_wait_text(3600), 2),
+    }
+
+    expect Peers.rules == [web_copy(), ftp(), open_ssh()]
+
+    wait(1h)
+    expect reorder_from_base("--time-limit 10m")
+      == CommandResult { stdout: "Planned 2 steps.\n" + move_lines[2..].join("") + done_text }
+  })
+}
+
+test "a first step that's always turned away is sent while its waits fit, and changes nothing" {
+  with_base(() => {
+    Peers.etags = each(:strong, :absent)
+    for write in 0..10 {
+      Peers.mishaps[write] = :answer_only(retry_after(2, status: 429))
+    }
+
+    run = reorder_for(2s, "--time-limit 3s")
+    expect run.exit_code == 3 and Peers.writes == 2
+    expect run.stderr == refusal(3, "{long_wait_text(2)}, with 4 steps to go").stderr
+  })
+}
+
+test "the run's own pause isn't blamed on the firewall, and lasts until the time is up" {
+  with_base(() => {
+    for write in 0..10 {
+      Peers.mishaps[write] = :answer_only(FakeResponse { status: 412 })
+    }
+
+    expect reorder_for(1500ms, "--time-limit 1500ms").stderr
+      == refusal(3, "the --time-limit is up, with 4 steps to go").stderr
+  })
+}
+
+test "a first step that may still land is exit 4, and its ETag makes it safe to run again at once" {
+  with_base(() => {
+    (response, time) = each(
+      (FakeResponse { status: 504 }, 2s),
+      (FakeResponse { status: 202 }, 2s),
+      (FakeResponse { status: 204, delay_ms: 8000 }, 2s),
+      (retry_after(5, status: 503), 0s),
+    )
+    Peers.mishaps[0] = :answer_then_land(response, 6s)
+    run = reorder_for(time, "--time-limit 2s")
+    reason = if time == 0s { long_wait_text(5) } else { "the --time-limit is up" }
+    expect run.exit_code == 4 and run.stderr.ends_with(stopped_partway(reason, 4))
+
+    Peers.quiet_until = Clock.now()
+    expect reorder().exit_code == 0 and Peers.changes == move_changes
+  })
+}
+
+test "a reread ends at the time limit too, and an accepted step isn't one to go" {
+  with_base(() => {
+    step = each(0..4)
+    (response, time, reason) = each(
+      (retry_after(3600, status: 429), 0s, long_wait_text(3600)),
+      (FakeResponse { status: 500, delay_ms: 60_000 }, 2s, "the --time-limit is up"),
+      (FakeResponse { status: 500 }, 2s, "the --time-limit is up"),
+    )
+    for number in step + 1..20 { Peers.read_errors[number] = response }
+    run = reorder_for(time, "--time-limit 2s")
+    expect run.exit_code == 4 and run.stderr == stopped_partway(reason, 3 - step)
+    expect Peers.changes == move_changes[..=step]
+  })
+}
+
+test "each try of the read after a refusal is judged by the time limit" {
+  with_base(() => {
+    tries = each(1..=6)
+    Peers.mishaps[0] = :answer_only(FakeResponse { status: 412 })
+    for number in 1..tries { Peers.read_errors[number] = FakeResponse { status: 500 } }
+    Peers.read_errors[tries] = retry_after(3600, status: 429)
+    expect reorder("--time-limit 10m").stderr
+      == refusal(3, "{long_wait_text(3600)}, with 4 steps to go").stderr
+  })
+}
+
+test "with no ETag, a removal that lands after the time is up can't make a rerun take out ssh" {
+  with_base(() => {
+    start_from_ftp_ssh_web([open_ssh(), open_web()])
+    Peers.etags = each(:absent, :weak)
+    Peers.mishaps[0] = :answer_then_land(
+      each(
+        FakeResponse { status: 504 },
+        FakeResponse { status: 202 },
+        FakeResponse { status: 204, delay_ms: 8000 },
+        retry_after(5, status: 503),
+      ),
+      each(10s, 59s),
+    )
+    _ = reorder("--time-limit 2s")
+    expect reorder().exit_code == 0
+    wait(60s)
+    Peers.land_late_write()
+    expect Peers.rules == [open_ssh(), open_web()] and Peers.writes == 1
+  })
+}
+
+test "with no ETag, the run outlasts its limit by no more than the settle time" {
+  with_base(() => {
+    Peers.etags = :absent
+    (response, reason) = each(
+      (FakeResponse { status: 504 }, "the --time-limit is up"),
+      (retry_after(3600, status: 503), long_wait_text(3600)),
+    )
+    Peers.mishaps[1] = :answer_only(response)
+    run = reorder_for(20s, "--time-limit 2s --settle 20s")
+    expect run.exit_code == 4 and run.stderr == stopped_partway(reason, 3) and Peers.writes == 2
+  })
+}

@@ -19,9 +19,11 @@ import ./safety {
 const max_tries_per_step = 10
 const max_outside_edits = 10
 
+const usual_wait = 1s
 const first_pause = 250ms
 const longest_pause = 15s
 const longest_silent_wait = 1m
+const time_for_last_read = 1s
 
 const no_etag_reason: LogLine = "the firewall sent no strong ETag, so a step needs --allow-no-etag"
 
@@ -31,7 +33,7 @@ type Setbacks { failed_tries: Int = 0, outside_edits: Int = 0 }
 
 // Every step that was sent was turned away, and every list that was read has `start`'s rules.
 pub spec fn shows_no_change(start: Listing) -> Bool {
-  (every Firewall.change(_, _, _) returned outcome { outcome is :refused(_) | :not_now(_, _) })
+  (every Firewall.change(_, _, _, _) returned outcome { outcome is :refused(_) | :not_now(_, _) })
     and every Firewall.read(_) returned seen { seen.rules == start.rules }
 }
 
@@ -60,45 +62,45 @@ pub fn carry_out(
   proved require is_safe_plan(goal, start.rules, planned)
 
   // A step is only sent if it's safe for the list that it was planned for.
-  claim before Firewall.change(_, seen, step) {
+  claim before Firewall.change(_, seen, step, _) {
     fits(goal, seen.rules, step) and is_safe(goal, after_step(seen.rules, step))
   }
 
-  claim before Firewall.change(_, seen, _) { seen.etag is not none or allow_no_etag }
+  claim before Firewall.change(_, seen, _, _) { seen.etag is not none or allow_no_etag }
 
   // With a base, each step is the plan's next one for its list, and there's never another plan.
-  claim before Firewall.change(_, seen, step) {
+  claim before Firewall.change(_, seen, step, _) {
     if keep_to_plan {
       is_next_step(start.rules, planned, seen.rules, step) and planner.plan never called
     }
   }
 
   // If the first plan harms no connection, then nor does any step, until a new plan warns of that.
-  claim before Firewall.change(_, seen, step) {
+  claim before Firewall.change(_, seen, step, _) {
     if is_harmless_plan(goal, start.rules, planned) and not (output.warn_short_of_room returned _) {
       is_harmless(goal, seen.rules, step)
     }
   }
 
   // A step's list is the latest one read, and no two steps are sent without a read between them.
-  claim before Firewall.change(_, seen, _) {
+  claim before Firewall.change(_, seen, _, _) {
     (Firewall.change never called and seen == start) or last Firewall.read returned seen
   }
 
-  claim before Firewall.change(_, _, _) { read_back.calls.size == Firewall.change.calls.size }
-  claim before Firewall.change(_, _, step) { last output.print_step(_, step) returned _ }
+  claim before Firewall.change(_, _, _, _) { read_back.calls.size == Firewall.change.calls.size }
+  claim before Firewall.change(_, _, step, _) { last output.print_step(_, step) returned _ }
 
   // A step that may have been taken is waited for, before another is sent or the run ends.
-  claim before Firewall.change(_, _, _) { is_each_step_waited_for() }
+  claim before Firewall.change(_, _, _, _) { is_each_step_waited_for() }
   claim is_each_step_waited_for()
-  claim before read_when_settled(_, expected, time) {
+  claim before read_when_settled(_, expected, time, _, _) {
     time == settle
-      and last Firewall.change(_, seen, step) returned _
+      and last Firewall.change(_, seen, step, _) returned _
       and expected == after_step(seen.rules, step)
   }
 
   // Each step's reply goes to `read_back`, which leaves the firewall alone for as long as it asks.
-  claim before read_back(_, outcome, _, _) { last Firewall.change returned outcome }
+  claim before read_back(_, outcome, _, _, _, _) { last Firewall.change returned outcome }
   claim never uses Firewall.read except [read_back]
 
   // It only succeeds once it has seen the desired list.
@@ -135,11 +137,19 @@ pub fn carry_out(
       fail Stopped { reason: up.with_steps_left(steps.size), may_have_changed }
     }
 
-    outcome = api.change(live, steps[0])
-    if outcome is :accepted | :unknown(_, _) { may_have_changed = true }
+    outcome = api.change(live, steps[0], deadline)
+    may_land = outcome is :accepted | :unknown(_, _)
+    if may_land { may_have_changed = true }
 
-    seen = read_back(api, outcome, expected, settle) catch e {
-      fail Stopped { reason: "{e}", may_have_changed }
+    var latest: Listing? = none
+    seen = (if may_land and live.etag is none {
+      read_back_unguarded(api, outcome, expected, settle, deadline, edit latest)
+    } else {
+      read_back(api, outcome, expected, settle, deadline, edit latest)
+    }) catch e {
+      TimeUp(up) = e else fail Stopped { reason: "{e}", may_have_changed }
+      done = if outcome is :accepted and latest is none { 1 } else { 0 }
+      fail Stopped { reason: up.with_steps_left(steps.size - done), may_have_changed }
     }
 
     if seen.rules != start.rules { may_have_changed = true }
@@ -194,9 +204,9 @@ pub fn carry_out(
 
 // Printing can take any time, if the output's reader is slow. So the time is checked after it too.
 fn announce(goal: Goal, step: Step, deadline: Deadline) {
-  if deadline.is_up() { fail TimeUp {} }
+  deadline.check()
   output.print_step(goal, step)
-  if deadline.is_up() { fail TimeUp {} }
+  deadline.check()
 }
 
 // The step's own rule is left out, since the step may or may not have been taken.
@@ -214,28 +224,64 @@ fn report_off_plan(step: Step, before: [Rule], after: [Rule]) -> Stopped {
   Stopped { reason: "someone else changed {changed}", may_have_changed: true, is_off_plan: true }
 }
 
-// Returns the list once the last call can no longer change it.
-fn read_back(api: Firewall, outcome: Outcome, expected: [Rule], settle: Duration) -> Listing {
+// A step with no ETag could land on top of the next run's, and hit the wrong rule. So the time
+// limit can't end the run until that step shows or the settle time is up.
+fn read_back_unguarded(
+  api: Firewall,
+  outcome: Outcome,
+  expected: [Rule],
+  settle: Duration,
+  deadline: Deadline,
+  edit latest: Listing?,
+) -> Listing {
+  settled_at = now() + settle
+  extended = Deadline { ..deadline, overtime_until: settled_at + time_for_last_read }
+  read_back(api, outcome, expected, settle, extended, edit latest) catch TimeUp(up) {
+    rest = settled_at - now()
+    if rest > 0s {
+      output.note(
+        "The step has no ETag and may still land, so the run waits out its {settle} to settle."
+      )
+      sleep(rest, Deadline {})
+    }
+
+    fail up
+  }
+}
+
+// Returns the list once the last call can no longer change it. Until then, `latest` is the last
+// list that it has read.
+fn read_back(
+  api: Firewall,
+  outcome: Outcome,
+  expected: [Rule],
+  settle: Duration,
+  deadline: Deadline,
+  edit latest: Listing?,
+) -> Listing {
   claim if succeeds { last Firewall.read returned result }
 
   // No read is made until the waits that the step's reply and the earlier reads asked for are over.
-  claim before Firewall.read(_, tries) { tries == 1 and is_each_wait_over() }
-  claim before Firewall.read(_, _) {
-    if outcome is :unknown(_, wait) | :not_now(_, wait) { has_slept(wait) }
+  claim before Firewall.read(_, tries, _) { tries == 1 and is_each_wait_over() }
+  claim before Firewall.read(_, _, _) {
+    if outcome is :unknown(_, wait) | :not_now(_, some(wait)) { has_slept(wait) }
   }
 
   match outcome {
-    :accepted => read_when_settled(api, expected, settle)
+    :accepted => read_when_settled(api, expected, settle, deadline, edit latest)
     :unknown(why, wait) => {
+      deadline.check(wait)
       delay = if wait > 0s { " in {wait}," } else { "" }
       output.note("The reply was lost ({why}). Rereading the list{delay} for up to {settle}.")
-      sleep(wait)
-      read_when_settled(api, expected, settle)
+      sleep(wait, deadline)
+      read_when_settled(api, expected, settle, deadline, edit latest)
     }
-    :not_now(why, wait) => {
+    :not_now(why, asked_wait) => {
+      deadline.check(asked_wait else 0s)
+      wait = asked_wait else usual_wait
       output.note("The firewall didn't take the step ({why}). Rereading the list in {wait}.")
-      sleep(wait)
-      read_patiently(api)
+      sleep(wait, deadline)
+      read_patiently(api, deadline)
     }
     :refused(why) => fail error.other("the firewall refused the step: {why}")
   }
@@ -244,64 +290,80 @@ fn read_back(api: Firewall, outcome: Outcome, expected: [Rule], settle: Duration
 // A change that isn't in the list yet may still be on its way, and it would hit the wrong rule if
 // another went first. So this waits out the whole time unless it sees the change. It waits even if
 // the list can't be read, so that no change is still on its way when the user runs it again.
-fn read_when_settled(api: Firewall, expected: [Rule], settle: Duration) -> Listing {
+fn read_when_settled(
+  api: Firewall,
+  expected: [Rule],
+  settle: Duration,
+  deadline: Deadline,
+  edit latest: Listing?,
+) -> Listing {
   claim (succeeds and result.rules == expected) or has_waited(settle)
 
-  deadline = now() + settle
+  settled_at = now() + settle
   var pause = first_pause
-  while now() < deadline {
+  while now() < settled_at {
     invariant is_each_wait_over()
 
     var asked_wait = 0s
-    seen: Listing? = api.read(tries: 1, Deadline {}) catch e {
+    seen: Listing? = api.read(tries: 1, deadline) catch e {
+      deadline.check(e.wait)
       asked_wait = e.wait
       none
     }
 
     if seen is some(listing) and listing.rules == expected { return listing }
-    wait_to_reread(max(asked_wait, min(pause, deadline - now())))
+    if seen is not none { latest = seen }
+    wait_to_reread(max(asked_wait, min(pause, settled_at - now())), deadline)
     pause = min(pause * 2, longest_pause)
   }
 
-  read_patiently(api)
+  read_patiently(api, deadline)
 }
 
 // Between tries, this waits for as long as the firewall asks.
-fn read_patiently(api: Firewall) -> Listing {
+fn read_patiently(api: Firewall, deadline: Deadline) -> Listing {
   var pauses = backoff.Backoff.new()
   for _ in 1..max_tries_per_read {
     invariant is_each_wait_over()
 
-    return api.read(tries: 1, Deadline {}) catch e {
+    return api.read(tries: 1, deadline) catch e {
+      deadline.check(e.wait)
       if not e.is_worth_retrying { fail e }
-      wait_to_reread(max(e.wait, pauses.next_delay()))
+      wait_to_reread(max(e.wait, pauses.next_delay()), deadline)
       continue
     }
   }
 
-  api.read(tries: 1, Deadline {})
+  api.read(tries: 1, deadline) catch e {
+    deadline.check(e.wait)
+    fail e
+  }
 }
 
-fn wait_to_reread(wait: Duration) {
+fn wait_to_reread(wait: Duration, deadline: Deadline) {
   if wait > longest_silent_wait {
     output.note("The firewall asked to be left alone. Rereading the list in {wait}.")
   }
 
-  sleep(wait)
+  sleep(wait, deadline)
 }
 
 // The HTTP client reads the clock too. This lets a claim speak of just the readings taken here.
 fn now() -> MonotonicTime { Clock.monotonic() }
 
-// A claim can't name tasks.sleep. Nothing cancels a run, so it never ends early.
-fn sleep(time: Duration) { _ = tasks.sleep(time) }
+// A claim can't name tasks.sleep. Nothing cancels a run, so this only ends early by failing.
+fn sleep(time: Duration, deadline: Deadline) {
+  left = deadline.left()
+  _ = tasks.sleep(min(time, left))
+  if time > left { fail TimeUp {} }
+}
 
 spec fn has_slept(wait: Duration) -> Bool {
-  any sleep(time) returned _ { time >= wait }
+  any sleep(time, _) returned _ { time >= wait }
 }
 
 spec fn is_each_wait_over() -> Bool {
-  after Firewall.read(_, _) failed unread { has_slept(unread.wait) }
+  after Firewall.read(_, _, _) failed unread { has_slept(unread.wait) }
 }
 
 spec fn has_waited(time: Duration) -> Bool {
