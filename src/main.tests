@@ -1726,3 +1726,41 @@ test "with no ETag, the run outlasts its limit by no more than the settle time" 
     expect run.exit_code == 4 and run.stderr == stopped_partway(reason, 3) and Peers.writes == 2
   })
 }
+
+test "if someone else finishes the job while a step is waited for, the time limit gives exit 0" {
+  with_base(() => {
+    Peers.etags = each(:strong, :absent)
+    Peers.mishaps[0] = :then_rewrite(lists_on_plan()[4])
+    run = reorder("--time-limit 2s {each("", "--base base.json")}")
+    expect run.exit_code == 0 and run.stdout.ends_with(done_text) and Peers.writes == 1
+  })
+}
+
+test "a list that matched gives exit 0 though later reads fail, but not once it has changed" {
+  with_base(() => {
+    Peers.mishaps[0] = :then_rewrite(lists_on_plan()[4])
+    process = start_command(command("--time-limit 10s"))
+    wait(1s)
+    is_changed = each(false, true)
+    if is_changed {
+      if each(true, false) { Peers.rules.push(incident()) } else { Peers.default = "allow" }
+    } else {
+      Peers.read_errors[Peers.reads] = retry_after(3600, status: 429)
+    }
+
+    expect process.wait_for_exit(10s) == if is_changed { 4 } else { 0 }
+  })
+}
+
+test "a list that matched isn't trusted if a step with no ETag may have landed on it since" {
+  with_base(() => {
+    Peers.etags = :absent
+    Peers.mishaps[0] = :answer_only(FakeResponse { status: 504 })
+    process = start_command(command("--time-limit 2s"))
+    wait(1s)
+    Peers.rewrite(lists_on_plan()[4])
+    wait(5s)
+    Peers.read_errors[Peers.reads] = retry_after(3600, status: 429)
+    expect process.wait_for_exit(1m) == 4
+  })
+}

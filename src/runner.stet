@@ -148,6 +148,7 @@ pub fn carry_out(
       read_back(api, outcome, expected, settle, deadline, edit latest)
     }) catch e {
       TimeUp(up) = e else fail Stopped { reason: "{e}", may_have_changed }
+      if latest is some(listing) and is_finished(goal, live, listing) { return }
       done = if outcome is :accepted and latest is none { 1 } else { 0 }
       fail Stopped { reason: up.with_steps_left(steps.size - done), may_have_changed }
     }
@@ -200,6 +201,12 @@ pub fn carry_out(
       fail Stopped { reason: "{e}", may_have_changed }
     }
   }
+}
+
+// Someone else may finish the job while a step from `before` is waited for. Only an ETag rules out
+// that step's landing after `latest` was read.
+fn is_finished(goal: Goal, before: Listing, latest: Listing) -> Bool {
+  before.etag is not none and latest.rules == goal.desired and latest.default == goal.default
 }
 
 // Printing can take any time, if the output's reader is slow. So the time is checked after it too.
