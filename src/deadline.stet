@@ -1,5 +1,9 @@
 // The time by which a run has to stop.
 import system
+import tasks
+
+// This lets a line be printed even when it's late, so long as something is reading it.
+const time_for_late_io = 250ms
 
 // With no time limit, `at` is none. The run may go on waiting until `overtime_until`, if that's
 // later, but not for the firewall's Retry-After.
@@ -32,6 +36,19 @@ pub fn Deadline.reason_to_stop(self, asked_wait: Duration) -> TimeUp? {
 
 pub fn Deadline.check(self, asked_wait: Duration = 0s) {
   if @reason_to_stop(asked_wait) is some(up) { fail up }
+}
+
+// Ends any wait of `f`'s for a file or for the output's reader, soon after the time is up.
+pub inline fn Deadline.limit_io<R: Any, E>(self, f: fn() -> R fails E) -> R fails E | TimeUp {
+  tasks.limit_waits(@left() + time_for_late_io, () => f() catch e {
+    if tasks.is_canceled() { fail TimeUp {} }
+    fail e
+  })
+}
+
+// The same, for output that the run can do without.
+pub inline fn Deadline.limit_note(self, print: fn()) {
+  tasks.limit_waits(@left() + time_for_late_io, print)
 }
 
 // Why the limit stops a run.

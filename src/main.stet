@@ -9,7 +9,7 @@ import io
 import ./deadline { Deadline, TimeUp }
 import ./differences
 import ./export
-import ./firewall { Firewall }
+import ./firewall { Firewall, Listing }
 import ./inputs
 import ./output
 import ./planner { Plan }
@@ -121,6 +121,19 @@ fn remaining_plan(goal: Goal, live: [Rule]) -> Plan {
   }
 }
 
+fn print_plan(goal: Goal, plan: Plan, live: Listing, options: Options) {
+  output.print_changing_samples(goal)
+  output.print_plan_summary(plan)
+  if not options.dry_run { return }
+
+  for step in plan.steps { output.print_step(goal, step) }
+  if not plan.steps.is_empty() and not runner.may_step_from(live, options.allow_no_etag) {
+    output.print("The firewall sent no strong ETag, so a real run needs --allow-no-etag.")
+  }
+
+  output.print("This was a dry run, so nothing was changed.")
+}
+
 fn run(rules_file: Path, samples_file: Path, options: Options) {
   // Nothing is changed without a safe plan, or in a dry run.
   claim before Firewall.change(_, _, _, _) { not options.dry_run and planner.plan returned some(_) }
@@ -181,15 +194,15 @@ fn run(rules_file: Path, samples_file: Path, options: Options) {
   claim never uses Console.print except [io.write_stdout]
 
   deadline = Deadline.after(options.time_limit)
-  (desired, samples, base, api) = {
+  (desired, samples, base, api) = deadline.limit_io(() => {
     (
       inputs.read_rules(rules_file),
       inputs.read_samples(samples_file),
       if options.base is some(file) { inputs.read_base(file.path()) } else { none },
       firewall.from_env(),
     )
-  } catch e {
-    fail Failure { cause: :bad_input, reason: "{e}" }
+  }) catch e {
+    fail Failure { cause: if e is TimeUp(_) { :unchanged } else { :bad_input }, reason: "{e}" }
   }
 
   live = api.read(firewall.max_tries_per_read, deadline) catch e {
@@ -209,24 +222,20 @@ fn run(rules_file: Path, samples_file: Path, options: Options) {
   }
 
   plan = remaining_plan(goal, live.rules)
-  if not plan.steps.is_empty() and deadline.is_up() {
-    fail Failure { cause: :unchanged, reason: TimeUp {}.with_steps_left(plan.steps.size) }
-  }
 
   {
-    output.print_changing_samples(goal)
-    output.print_plan_summary(plan)
-    if options.dry_run {
-      for step in plan.steps { output.print_step(goal, step) }
-      if not plan.steps.is_empty() and not runner.may_step_from(live, options.allow_no_etag) {
-        output.print("The firewall sent no strong ETag, so a real run needs --allow-no-etag.")
-      }
-
-      return output.print("This was a dry run, so nothing was changed.")
+    if plan.steps.is_empty() {
+      print_plan(goal, plan, live, options)  // The list matches, so this succeeds however late.
+    } else {
+      deadline.check()
+      deadline.limit_io(() => print_plan(goal, plan, live, options))
     }
   } catch e {
-    fail Failure { cause: :unchanged, reason: "{e}" }
+    TimeUp(up) = e else fail Failure { cause: :unchanged, reason: "{e}" }
+    fail Failure { cause: :unchanged, reason: up.with_steps_left(plan.steps.size) }
   }
+
+  if options.dry_run { return }
 
   settle = options.settle else default_settle
   runner.carry_out(
@@ -242,7 +251,7 @@ fn run(rules_file: Path, samples_file: Path, options: Options) {
     fail Failure { cause: cause_of(e), reason: e.reason }
   }
 
-  output.note("The firewall's list matches the file.")
+  deadline.limit_note(() => output.note("The firewall's list matches the file."))
 }
 
 fn export_list() {

@@ -176,29 +176,31 @@ pub fn carry_out(
       if seen.rules == expected {
         _ = steps.remove(0)
         setbacks.failed_tries = 0
-        if outcome is not :accepted { output.print_replan("The step took effect", steps) }
+        if outcome is not :accepted { note_replan("The step took effect", steps, deadline) }
       } else if seen.rules == live.rules {
         setbacks.count_failed_try()
-        output.print_replan("The step didn't take effect", steps)
+        note_replan("The step didn't take effect", steps, deadline)
       } else if overtaken is some(done) {
         proof progress.rest_is_as_safe(goal, live.rules, steps, done)
         proof progress.goes_on(start.rules, planned, live.rules, steps, done)
         steps.remove_range(0, done)
         setbacks.failed_tries = 0
-        output.print_replan("The list is further along the plan", steps)
+        note_replan("The list is further along the plan", steps, deadline)
       } else {
         setbacks.count_outside_edit()
         plan = planner.plan(goal, seen.rules) else fail error.other(
           "someone else changed the list, and no safe plan was found from there"
         )
-        output.print_new_plan(plan)
-        steps = plan.steps
+        steps = copy plan.steps
+        deadline.limit_io(() => output.print_new_plan(plan))
         setbacks.failed_tries = 0
       }
 
       live = seen
     } catch e {
-      fail Stopped { reason: "{e}", may_have_changed }
+      TimeUp(up) = e else fail Stopped { reason: "{e}", may_have_changed }
+      if steps.is_empty() { return }
+      fail Stopped { reason: up.with_steps_left(steps.size), may_have_changed }
     }
   }
 }
@@ -212,7 +214,7 @@ fn is_finished(goal: Goal, before: Listing, latest: Listing) -> Bool {
 // Printing can take any time, if the output's reader is slow. So the time is checked after it too.
 fn announce(goal: Goal, step: Step, deadline: Deadline) {
   deadline.check()
-  output.print_step(goal, step)
+  deadline.limit_io(() => output.print_step(goal, step))
   deadline.check()
 }
 
@@ -246,8 +248,9 @@ fn read_back_unguarded(
   read_back(api, outcome, expected, settle, extended, edit latest) catch TimeUp(up) {
     rest = settled_at - now()
     if rest > 0s {
-      output.note(
-        "The step has no ETag and may still land, so the run waits out its {settle} to settle."
+      note(
+        "The step has no ETag and may still land, so the run waits out its {settle} to settle.",
+        extended,
       )
       sleep(rest, Deadline {})
     }
@@ -279,14 +282,14 @@ fn read_back(
     :unknown(why, wait) => {
       deadline.check(wait)
       delay = if wait > 0s { " in {wait}," } else { "" }
-      output.note("The reply was lost ({why}). Rereading the list{delay} for up to {settle}.")
+      note("The reply was lost ({why}). Rereading the list{delay} for up to {settle}.", deadline)
       sleep(wait, deadline)
       read_when_settled(api, expected, settle, deadline, edit latest)
     }
     :not_now(why, asked_wait) => {
       deadline.check(asked_wait else 0s)
       wait = asked_wait else usual_wait
-      output.note("The firewall didn't take the step ({why}). Rereading the list in {wait}.")
+      note("The firewall didn't take the step ({why}). Rereading the list in {wait}.", deadline)
       sleep(wait, deadline)
       read_patiently(api, deadline)
     }
@@ -349,10 +352,16 @@ fn read_patiently(api: Firewall, deadline: Deadline) -> Listing {
 
 fn wait_to_reread(wait: Duration, deadline: Deadline) {
   if wait > longest_silent_wait {
-    output.note("The firewall asked to be left alone. Rereading the list in {wait}.")
+    note("The firewall asked to be left alone. Rereading the list in {wait}.", deadline)
   }
 
   sleep(wait, deadline)
+}
+
+fn note(line: Str, deadline: Deadline) { deadline.limit_note(() => output.note(line)) }
+
+fn note_replan(finding: Str, steps: [Step], deadline: Deadline) {
+  deadline.limit_note(() => output.print_replan(finding, steps))
 }
 
 // The HTTP client reads the clock too. This lets a claim speak of just the readings taken here.

@@ -1,0 +1,133 @@
+#!/usr/bin/env python3
+# Runs the built program with --time-limit against what the simulation lacks: real time, slow
+# planning, a connection that's slow to open, and pipes that block.
+import fcntl
+import json
+import os
+import pathlib
+import socket
+import subprocess
+import sys
+import threading
+import time
+
+sys.dont_write_bytecode = True
+sys.path.insert(0, str(pathlib.Path(__file__).resolve().parent.parent / "demo"))
+from firewall import Firewall
+
+
+def rules(count):
+    return [
+        {"name": f"rule-{port}", "action": "allow", "protocol": "tcp", "source": "any",
+         "destination": "10.0.0.0/24", "ports": str(port)}
+        for port in range(1, count + 1)
+    ]
+
+
+def samples(count):
+    return [
+        {"name": f"sample-{port}", "protocol": "tcp", "source": "192.0.2.1", "destination": "10.0.0.5", "port": port}
+        for port in range(1, count + 1)
+    ]
+
+
+server = Firewall(int(os.environ["PORT"]), {})
+threading.Thread(target=server.serve_forever, daemon=True).start()
+
+
+def arrange(old, new, sampled=(), max_rules=None):
+    server.listing, server.version = {"default": "deny", "rules": list(old), "max_rules": max_rules}, 0
+    pathlib.Path("rules.json").write_text(json.dumps(new))
+    pathlib.Path("samples.json").write_text(json.dumps(list(sampled)))
+
+
+def reorder(title, *options, rules_file="rules.json", stdout=subprocess.PIPE, url=os.environ["URL"]):
+    began = time.monotonic()
+    run = subprocess.run(
+        [os.environ["PROGRAM"], rules_file, "samples.json", *options],
+        env={**os.environ, "FIREWALL_URL": url, "FIREWALL_TOKEN": "placeholder-token"},
+        stdout=stdout, stderr=subprocess.PIPE, text=True, timeout=120,
+    )
+    run.seconds = time.monotonic() - began
+    print(f"{title}: exit {run.returncode}, {run.seconds:.1f} s, {run.stderr.strip()}")
+    return run
+
+
+def stopped_on_time(run, exit_code):
+    """For a run whose limit is 2s."""
+    return run.returncode == exit_code and "--time-limit" in run.stderr and 2 <= run.seconds < 3.5
+
+
+def pipe_with_room(room):
+    """A pipe that nobody reads, and that takes only `room` more bytes."""
+    reader, writer = os.pipe()
+    size = fcntl.fcntl(writer, fcntl.F_SETPIPE_SZ, 1)
+    os.write(writer, b"." * (size - room))
+    return reader, writer
+
+
+def test_no_answer():
+    arrange([], rules(1))
+    with socket.create_server(("127.0.0.1", 0)) as silent:
+        run = reorder("no answer", "--time-limit", "2s", url=f"http://127.0.0.1:{silent.getsockname()[1]}")
+    assert stopped_on_time(run, 3) and run.stdout == ""
+
+
+def test_slow_connection():
+    # After the first read, the listener's queue is kept full, so the step's connection can't open.
+    arrange([], rules(1))
+    with socket.create_server(("127.0.0.1", 0), backlog=0) as listener, socket.socket() as filler:
+        def answer_once():
+            connection, _ = listener.accept()
+            with connection:
+                connection.recv(65536)
+                filler.connect(listener.getsockname())
+                body = json.dumps(server.listing)
+                head = f'HTTP/1.1 200 OK\r\nETag: "0"\r\nConnection: close\r\nContent-Length: {len(body)}'
+                connection.sendall(f"{head}\r\n\r\n{body}".encode())
+
+        threading.Thread(target=answer_once, daemon=True).start()
+        url = f"http://127.0.0.1:{listener.getsockname()[1]}"
+        run = reorder("slow connection", "--time-limit", "2s", url=url)
+    assert stopped_on_time(run, 3) and "1 step to go. Nothing was changed" in run.stderr
+
+
+def test_blocked_output():
+    for room, options, exit_code in ((0, [], 3), (30, [], 3), (300, [], 4), (300, ["--dry-run"], 3)):
+        arrange([], rules(20))
+        reader, writer = pipe_with_room(room)
+        run = reorder(f"room for {room} bytes", "--time-limit", "2s", *options, stdout=writer)
+        os.close(writer)
+        with open(reader) as printed:
+            assert "--dry-run" in options or printed.read().count("insert") == server.version
+        assert stopped_on_time(run, exit_code) and f"{20 - server.version} steps to go" in run.stderr
+
+
+def test_blocked_last_line():
+    arrange([], rules(1))
+    reader, writer = pipe_with_room(100)
+    run = reorder("no room for the last line", "--time-limit", "2s", stdout=writer)
+    assert run.returncode == 0 and 2 <= run.seconds < 3.5 and server.version == 1
+    os.close(reader)
+    os.close(writer)
+
+
+def test_blocked_file():
+    os.mkfifo("unwritten")
+    assert stopped_on_time(reorder("a file that never comes", "--time-limit", "2s", rules_file="unwritten"), 3)
+
+
+def test_slow_planning():
+    old = rules(5000)
+    for options in ([], ["--dry-run"]):
+        arrange(old, old[::-1], samples(5000), max_rules=5001)
+        run = reorder("slow planning", "--time-limit", "1s", *options)
+        assert run.returncode == 3 and "steps to go" in run.stderr and server.version == 0
+
+
+test_no_answer()
+test_slow_connection()
+test_blocked_output()
+test_blocked_last_line()
+test_blocked_file()
+test_slow_planning()
