@@ -39,6 +39,7 @@ shared type FakeFirewall {
   changes: List<Text> = [],  // those that took effect, such as "insert 6 dns"
   refused_name: Text? = none,
   writes: Int = 0,
+  last_write_at: Moment = Moment.epoch(),
   rewrites: Int = 0,  // the times that someone else has replaced the list
   reads_to_fail: Int = 0,
   default: Text = "deny",
@@ -52,7 +53,7 @@ shared type FakeFirewall {
   // What goes wrong with a write, by its number from 0.
   mishaps: Map<Int, Mishap> = Map(),
   quiet_until: Moment = Moment.epoch(),
-  late_write: (Moment, Write)? = none,
+  late_write: (Moment, Write, Text?)? = none,  // when it lands, and its If-Match
   // The samples that both lists treat alike, and how.
   watched: List<Sample> = samples()[..3],
   kept: List<Action> = [:allow, :allow, :deny],
@@ -105,6 +106,7 @@ fn FakeFirewall.answer(edit self, request: PeerRequest) -> FakeResponse {
 
   mishap = @mishaps.swap_remove(@writes)
   @writes += 1
+  @last_write_at = Clock.now()
   if request.header("if-match") is none { @unguarded_writes += 1 }
   if mishap is some(:answer_only(answer)) { return answer }
   if mishap is some(:outside_edit_first(added)) { @rules.insert(0, added) }
@@ -114,7 +116,8 @@ fn FakeFirewall.answer(edit self, request: PeerRequest) -> FakeResponse {
   }
 
   if mishap is some(:answer_then_land(answer, delay)) {
-    @late_write = (Clock.now() + delay, write_of(request))
+    @late_write =
+      (Clock.now() + delay, write_of(request), request.header("if-match").map(tag => "{tag}"))
     return answer
   }
 
@@ -141,8 +144,8 @@ fn FakeFirewall.apply(edit self, write: Write) -> FakeResponse {
 }
 
 fn FakeFirewall.land_late_write(edit self) {
-  if @late_write is some((due, write)) and due <= Clock.now() {
-    _ = @apply(write)
+  if @late_write is some((due, write, if_match)) and due <= Clock.now() {
+    if if_match is none or if_match == @etag() { _ = @apply(write) }
     @late_write = none
   }
 }
@@ -1663,7 +1666,10 @@ test "a first step that may still land is exit 4, and its ETag makes it safe to 
     expect run.exit_code == 4 and run.stderr.ends_with(stopped_partway(reason, 4))
 
     Peers.quiet_until = Clock.now()
-    expect reorder().exit_code == 0 and Peers.changes == move_changes
+    expect reorder().exit_code == 0
+    wait(6s)
+    Peers.land_late_write()
+    expect Peers.changes == move_changes
   })
 }
 
@@ -1762,5 +1768,75 @@ test "a list that matched isn't trusted if a step with no ETag may have landed o
     wait(5s)
     Peers.read_errors[Peers.reads] = retry_after(3600, status: 429)
     expect process.wait_for_exit(1m) == 4
+  })
+}
+
+// ## A time limit, when things go wrong
+
+type Tenths = Int where 1 <= it <= 150
+
+// This allows for a call's time on the simulated network.
+const latency = 50ms
+
+test "whatever the replies and the limit, no step is late, and only being stopped changes the run" (
+  fates: Fates,
+  tenths: Tenths,
+  has_etags: Bool,
+  has_base: Bool,
+) {
+  with_base(() => {
+    Peers.etags = if has_etags { :strong } else { :absent }
+    options = if has_base { "--settle 5s --base base.json" } else { "--settle 5s" }
+    arrange(fates)
+    unlimited = reorder(options)
+    wait(5s)
+    Peers.land_late_write()
+    all_changes = Peers.changes
+
+    Peers.rewrite(lists_on_plan()[0])
+    Peers.changes = []
+    Peers.writes = 0
+    arrange(fates)
+    limit = 100ms * tenths
+    closes = Clock.now() + limit
+    run = reorder("{options} --time-limit {limit}")
+    expect Peers.last_write_at <= closes + latency
+    expect Clock.now() <= closes + latency + if has_etags { 0s } else { 6s }
+    if not run.stderr.contains("--time-limit") {
+      expect run == unlimited and Peers.changes == all_changes
+      return
+    }
+
+    met = fates.first_items(Peers.writes)
+    is_unchanged = met.size == Peers.writes and met.all(fate => fate is :busy)
+    expect run.exit_code == 4 or (run.exit_code == 3 and is_unchanged)
+    expect unlimited.stdout.starts_with(run.stdout.cut_text("The step has no ETag").0)
+
+    // The rerun doesn't wait for a step that may be on its way.
+    Peers.mishaps = Map()
+    Peers.quiet_until = Clock.now()
+    expect reorder(options).exit_code == 0
+    wait(6s)
+    Peers.land_late_write()
+    expect Peers.changes == move_changes
+  })
+}
+
+test "with a time limit, whatever fails, each step is taken once, and a second run finishes" {
+  with_base(() => {
+    first = simulate(() => reorder_from_base("--time-limit 3s"))
+    if first.exit_code == 0 { expect Peers.rules == lists_on_plan()[4] }
+    if first.stderr.contains("Nothing was changed") { expect Peers.changes.is_empty() }
+    expect reorder_from_base().exit_code == 0 and Peers.changes == move_changes
+  })
+}
+
+test "a run that its time limit stops doesn't hinder another that's running beside it" {
+  with_base(() => {
+    set_peer("firewall", :slow(300ms))
+    limits: [Str] = ["--time-limit {each(500, 1000, 2000)}ms", ""]
+    runs = simulate(only: [], () => tasks.map(limits, limit => reorder_from_base(limit)))
+    expect runs[0].stderr.contains("--time-limit") and runs[1].exit_code == 0
+    expect Peers.changes == move_changes
   })
 }
