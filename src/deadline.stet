@@ -13,11 +13,22 @@ pub data Deadline {
 }
 
 pub fn Deadline.after(limit: Duration?) -> Deadline {
+  claim if limit is some(time) {
+    last Clock.monotonic() returned began and result == Deadline { at: began + time }
+  } else {
+    result == Deadline {}
+  }
+
   time = limit else return Deadline {}
   Deadline { at: Clock.monotonic() + time }
 }
 
 pub fn Deadline.left(self) -> Duration {
+  claim result >= 0s
+  claim if @at is some(at) and result > 0s {
+    last Clock.monotonic() returned now and now + result == max(at, @overtime_until)
+  }
+
   at = @at else return forever
   max(max(at, @overtime_until) - Clock.monotonic(), 0s)
 }
@@ -35,6 +46,10 @@ pub fn Deadline.reason_to_stop(self, asked_wait: Duration) -> TimeUp? {
 }
 
 pub fn Deadline.check(self, asked_wait: Duration = 0s) {
+  claim if succeeds and @at is some(at) {
+    last Clock.monotonic() returned now and now < max(at, @overtime_until)
+  }
+
   if @reason_to_stop(asked_wait) is some(up) { fail up }
 }
 

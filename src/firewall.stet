@@ -94,6 +94,11 @@ pub fn Firewall.change(self, seen: Listing, step: Step, deadline: Deadline) -> O
     if seen.etag is some(etag) { call.headers.has(("if-match", etag)) }
   }
 
+  // The call is given no more than the time that's left.
+  claim before web.Client.send(_, _, call) {
+    last Deadline.left(deadline) returned left and call.timeout is some(time) and time <= left
+  }
+
   // A step only counts as not taken if it never left, or got a 4xx.
   claim if result is :not_now(_, _) | :refused(_) {
     last web.Client.send returned sent

@@ -167,6 +167,12 @@ fn run(rules_file: Path, samples_file: Path, options: Options) {
       and settle == (options.settle else default_settle)
   }
 
+  // The time limit counts from before anything is read, and is the one that the steps are held to.
+  claim before inputs.read_rules(_) { Deadline.after(options.time_limit) returned _ }
+  claim before runner.carry_out(_, _, _, _, _, _, _, deadline) {
+    Deadline.after.calls.size == 1 and Deadline.after(options.time_limit) returned deadline
+  }
+
   // Unless the user has been warned, the plan protects every connection.
   claim before runner.carry_out(_, goal, start, steps, _, _, _, _) {
     output.warn_short_of_room returned _ or is_harmless_plan(goal, start.rules, steps)
@@ -187,7 +193,9 @@ fn run(rules_file: Path, samples_file: Path, options: Options) {
   }
 
   claim if succeeds and not options.dry_run {
-    last Firewall.read returned seen and inputs.read_rules returned seen.rules
+    (last Firewall.read returned seen and inputs.read_rules returned seen.rules)
+      or (options.time_limit is not none
+        and any inputs.read_rules(_) returned rules { runner.is_latest_list(rules) })
   }
 
   // Any other way to print can lose a line unnoticed, or end the run while a step is on its way.

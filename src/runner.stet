@@ -42,6 +42,18 @@ spec fn is_each_step_waited_for() -> Bool {
     == Firewall.change.calls.count(call => call.result is some(:accepted | :unknown(_, _)))
 }
 
+spec fn is_wait_cut_short() -> Bool { read_back failed TimeUp(_) }
+
+// The last read that didn't fail had these rules.
+pub spec fn is_latest_list(rules: [Rule]) -> Bool {
+  has_read(rules)
+    and after Firewall.read(_, _, _) returned seen { seen.rules == rules or has_read(rules) }
+}
+
+spec fn has_read(rules: [Rule]) -> Bool {
+  any Firewall.read(_, _, _) returned seen { seen.rules == rules }
+}
+
 // With no ETag, nothing stops a position from shifting between the read and the step.
 pub fn may_step_from(seen: Listing, allow_no_etag: Bool) -> Bool {
   seen.etag is not none or allow_no_etag
@@ -90,9 +102,27 @@ pub fn carry_out(
   claim before Firewall.change(_, _, _, _) { read_back.calls.size == Firewall.change.calls.size }
   claim before Firewall.change(_, _, step, _) { last output.print_step(_, step) returned _ }
 
+  // A step is only sent if, once it had been printed, the clock showed time left.
+  claim before Firewall.change(_, _, _, given) {
+    given == deadline
+      and if deadline.at is some(at) and deadline.overtime_until <= at {
+        after output.print_step(_, _) returned _ {
+          any Clock.monotonic() returned time { time < at }
+        }
+      }
+  }
+
   // A step that may have been taken is waited for, before another is sent or the run ends.
-  claim before Firewall.change(_, _, _, _) { is_each_step_waited_for() }
-  claim is_each_step_waited_for()
+  claim before Firewall.change(_, _, _, _) { is_each_step_waited_for() and not is_wait_cut_short() }
+  claim is_each_step_waited_for() or is_wait_cut_short()
+
+  // Only a time limit cuts that wait short, and a step with no ETag still gets its settle time.
+  claim deadline.at is not none or not is_wait_cut_short()
+  claim not is_wait_cut_short()
+    or read_back_unguarded failed TimeUp(_)
+    or (last Firewall.change(_, seen, _, _) returned outcome
+      and (seen.etag is not none or outcome is :not_now(_, _)))
+  claim before read_back_unguarded(_, _, _, time, _, _) { time == settle }
   claim before read_when_settled(_, expected, time, _, _) {
     time == settle
       and last Firewall.change(_, seen, step, _) returned _
@@ -107,6 +137,7 @@ pub fn carry_out(
   claim if succeeds {
     (Firewall.change never called and Firewall.read never called and start.rules == goal.desired)
       or (last Firewall.read returned seen and seen.rules == goal.desired)
+      or (deadline.at is not none and is_latest_list(goal.desired))
   }
 
   // It only says that nothing was changed if both the replies and the lists that it read say so.
@@ -123,7 +154,7 @@ pub fn carry_out(
     invariant (Firewall.change never called and Firewall.read never called and live == start)
       or last Firewall.read returned live
     invariant may_have_changed or shows_no_change(start)
-    invariant is_each_step_waited_for()
+    invariant is_each_step_waited_for() and not is_wait_cut_short()
 
     if not may_step_from(live, allow_no_etag) {
       fail Stopped { reason: no_etag_reason, may_have_changed }
@@ -243,18 +274,19 @@ fn read_back_unguarded(
   deadline: Deadline,
   edit latest: Listing?,
 ) -> Listing {
+  claim if fails TimeUp(_) { has_waited(settle) }
+
   settled_at = now() + settle
   extended = Deadline { ..deadline, overtime_until: settled_at + time_for_last_read }
   read_back(api, outcome, expected, settle, extended, edit latest) catch TimeUp(up) {
-    rest = settled_at - now()
-    if rest > 0s {
+    if now() < settled_at {
       note(
         "The step has no ETag and may still land, so the run waits out its {settle} to settle.",
         extended,
       )
-      sleep(rest, Deadline {})
     }
 
+    sleep_until(settled_at)
     fail up
   }
 }
@@ -270,6 +302,10 @@ fn read_back(
   edit latest: Listing?,
 ) -> Listing {
   claim if succeeds { last Firewall.read returned result }
+  claim if fails TimeUp(_) { deadline.at is not none }
+  claim if fails TimeUp(_) and old latest is none and latest is some(listing) {
+    is_latest_list(listing.rules)
+  }
 
   // No read is made until the waits that the step's reply and the earlier reads asked for are over.
   claim before Firewall.read(_, tries, _) { tries == 1 and is_each_wait_over() }
@@ -307,12 +343,17 @@ fn read_when_settled(
   deadline: Deadline,
   edit latest: Listing?,
 ) -> Listing {
-  claim (succeeds and result.rules == expected) or has_waited(settle)
+  claim (succeeds and result.rules == expected) or has_waited(settle) or fails TimeUp(_)
+  claim if fails TimeUp(_) { deadline.at is not none }
+  claim if fails TimeUp(_) and old latest is none and latest is some(listing) {
+    is_latest_list(listing.rules)
+  }
 
   settled_at = now() + settle
   var pause = first_pause
   while now() < settled_at {
     invariant is_each_wait_over()
+    invariant if old latest is none and latest is some(listing) { is_latest_list(listing.rules) }
 
     var asked_wait = 0s
     seen: Listing? = api.read(tries: 1, deadline) catch e {
@@ -332,9 +373,12 @@ fn read_when_settled(
 
 // Between tries, this waits for as long as the firewall asks.
 fn read_patiently(api: Firewall, deadline: Deadline) -> Listing {
+  claim every Firewall.read(_, _, _) returned seen { succeeds and seen == result }
+  claim if fails TimeUp(_) { deadline.at is not none }
+
   var pauses = backoff.Backoff.new()
   for _ in 1..max_tries_per_read {
-    invariant is_each_wait_over()
+    invariant is_each_wait_over() and Firewall.read never returned _
 
     return api.read(tries: 1, deadline) catch e {
       deadline.check(e.wait)
@@ -369,9 +413,15 @@ fn now() -> MonotonicTime { Clock.monotonic() }
 
 // A claim can't name tasks.sleep. Nothing cancels a run, so this only ends early by failing.
 fn sleep(time: Duration, deadline: Deadline) {
-  left = deadline.left()
+  left = if deadline.at is none { time } else { deadline.left() }
   _ = tasks.sleep(min(time, left))
   if time > left { fail TimeUp {} }
+}
+
+fn sleep_until(time: MonotonicTime) {
+  claim succeeds and last now() returned ended and ended >= time
+
+  while now() < time { sleep(time - now(), Deadline {}) }
 }
 
 spec fn has_slept(wait: Duration) -> Bool {
