@@ -32,7 +32,7 @@ settle time, and announces any wait of over a minute after a step.
 | 0 | The list matches the file, a dry run found a plan, or the list was exported. |
 | 1 | No safe plan was found. Nothing was changed. |
 | 2 | A file, an option or a setting is wrong. Nothing was changed. |
-| 3 | The firewall couldn't be read or reached, or sent no strong ETag, or turned the first step away with a 4xx, or the output couldn't be written. Nothing was changed. |
+| 3 | The firewall couldn't be read or reached, or sent no strong ETag, or turned the first step away with a 4xx, or the output couldn't be written, or `--time-limit` stopped the run. Nothing was changed. |
 | 4 | It stopped partway, and may have left temporary rules. Run it again to finish, unless the error asks for a fresh export. |
 | 5 | With `--base`, the list isn't on the plan. Nothing was changed. |
 
@@ -48,6 +48,26 @@ may then remove the wrong rule or insert at the wrong place, and so cut off even
 The command can't tell when either will happen. So with that option, let only one person edit at a
 time, give `--settle` the firewall's longest delay, and after killing a run, wait that long before
 the next.
+
+## Stopping when the maintenance window closes
+`--time-limit TIME`, such as `--time-limit 30m`, counts from when the command starts. Without it,
+there's no limit. When the time is up, the run sends no more steps, and stops within about a second,
+even if it's waiting on the firewall. Planning isn't interrupted. If the firewall asks for a wait
+that would end after the time is up, the run stops at once:
+
+    reorder: the firewall asked for a wait of 3600s, which would end after the --time-limit, with 2 steps to go. The list may be partly changed. Run the command again to finish.
+
+It exits with 3 if nothing has changed, and with 4 if something has or a step may still land. A run
+that finds the list matching the file exits with 0 however late, and exits 1 and 5 are as usual.
+The option works with `--base`, with `--allow-no-etag` and in a dry run, but not with `--export`.
+
+**A stopped run undoes nothing.** It may leave temporary rules or, when room is short, leave a rule
+out until the next run. And a step that was sent in time may still land afterward, so leave a margin
+before the window closes.
+
+**With `--allow-no-etag`, a run can outlast its limit by the settle time and a second.** If its last
+step had no strong ETag and may still land, it waits until that step shows or the settle time is up,
+and sends no other. Otherwise the next run could send the step again, and remove the wrong rule.
 
 ## Tying a change to the list that it was written for
 A plain run makes the list match the file, and so undoes whatever a colleague has done since the
@@ -157,10 +177,14 @@ Proved of a run:
 - The list is read again between any two steps. A step is only sent once its line has been written
   to the output, and as at most one HTTP call.
 - Unless a step got a 4xx or never left, the run neither sends another nor returns until the list
-  shows that step or the settle time is up.
+  shows that step or the settle time is up. Only `--time-limit` can make it return sooner, and not
+  if that step had no strong ETag.
+- With `--time-limit`, a step is only sent if, once its line was printed, the clock showed time
+  left. Its HTTP call is given no more than the time that's then left.
 - Once a step has been sent, no call is made until the run has slept for each wait that a reply
   asked for. Taking that wait from Retry-After, and obeying it on the first read, are only tested.
 - Outside a dry run, it only succeeds once the list that was last read equals the file's, in order.
+  With `--time-limit`, later reads may have failed.
 - If a run tries any step and then says "Nothing was changed", each step got a 4xx or never left,
   and every list that it read had the same rules.
 - With `--base`, each step that's sent is the next one, for the list last read, of the plan that was
@@ -180,6 +204,8 @@ Only tested:
 - That the list last read is still the live one. That rests on the firewall obeying
   `If-Match`, or with `--allow-no-etag` on changes landing within the settle time. It's simulated
   with lost replies, late changes, kills and two runs at once.
+- That `--time-limit` stops a run promptly, counts the steps to go, and changes nothing in a run
+  that it doesn't stop, and that the HTTP client keeps to the time that a call is given.
 - That another run finishes one that stopped, with `--base` or without.
 - That an export reads back as the same list, and which differences are printed.
 - With `--base`, that a run goes on from a list that's further along the plan, and stops at one
