@@ -94,7 +94,8 @@
 - The steps to go include one whose reply was lost. They leave out one that was accepted, unless the
   list has been read since then. So a run may exit with 4 and "0 steps to go".
 - A run that the limit stops exits with 0 if the last list that it could read matches the file, even
-  if it was still waiting for its step to show.
+  if it was still waiting for its step to show. If that step had no ETag, and so might have landed
+  since, the list has to match in a read made after the settle time, which gets a second.
 - A dry run with steps to show exits with 3 if its time is up before it has printed them.
 - The limit also ends a wait for a file that's a pipe, or for a reader of the output. It doesn't cut
   short the differences, or the output of a run whose first list matches the file.
