@@ -154,7 +154,7 @@ that protects the samples, and says so.
 
 ## What's proved, and what's only tested
 The proofs are about the lists that the command reads and the calls that it makes. They don't show
-that a run ends, or that it can't panic.
+that a run ends, or that it can't panic. They assume that the default action doesn't change.
 
 Proved of the plan:
 - Each step that's sent keeps the samples that the old and new lists treat alike, when it's applied
@@ -162,8 +162,8 @@ Proved of the plan:
   check is proved to accept exactly the safe plans.
 - Until the warning about room is printed, each step leaves every possible connection's treatment
   as it is, or gives it the file's. So traffic that nobody sampled is protected too.
-- There's always such a plan to start with if the firewall has no limit, or has more free places
-  than the file has rules.
+- A plan that needs no such warning is always found if the firewall has no size limit, or if the old
+  list leaves more free places than the file has rules. With `--base`, the old list is BASE.
 - A rule matches a connection exactly when the protocol fits, the port is in its range, and each
   address is of its network's family and has its prefix. That's for valid networks, and reading one
   from text is proved to give no others. A sample's ::ffff:10.0.0.1 counts as 10.0.0.1.
@@ -176,26 +176,27 @@ Proved of a run:
   Taking the ETag from the firewall's reply is only tested.
 - The list is read again between any two steps. A step is only sent once its line has been written
   to the output, and as at most one HTTP call.
-- Unless a step got a 4xx or never left, the run neither sends another nor returns until the list
-  shows that step or the settle time is up. Only `--time-limit` can make it return sooner, and not
-  if that step had no strong ETag.
+- Unless a step got a 4xx or never left, a run with no `--time-limit` neither sends another nor
+  exits until the list shows that step or the settle time is up.
 - With `--time-limit`, a step is only sent if, once its line was printed, the clock showed time
   left. Its HTTP call is given no more than the time that's then left.
-- Once a step has been sent, no call is made until the run has slept for each wait that a reply
-  asked for. Taking that wait from Retry-After, and obeying it on the first read, are only tested.
+- Once a step has been sent, the run pauses before its next call whenever a reply asks for a wait.
+  That the pause lasts as long as Retry-After says, and that the first read obeys it too, are only
+  tested.
 - Outside a dry run, it only succeeds once the list that was last read equals the file's, in order.
   With `--time-limit`, later reads may have failed.
 - If a run tries any step and then says "Nothing was changed", each step got a 4xx or never left,
   and every list that it read had the same rules.
 - With `--base`, each step that's sent is the next one, for the list last read, of the plan that was
   made for BASE. So none is sent for a list that's off the plan.
-- With `--base`, a first list that equals RULES, or that a safe plan for BASE passes through, is
-  never refused as being off the plan.
+- With `--base`, a first list is never refused as being off the plan if it equals RULES, or if the
+  plan that this run made for BASE passes through it.
 - `--export` sends no step, and writes nothing to standard output until it has read the list.
 
 Only tested:
-- Reading the files and the firewall's list, the rest of each HTTP call, the exit codes and
-  the wording of what's printed.
+- Reading the files and the firewall's list, the exit codes and the wording of what's printed.
+- That a step's HTTP call has the right method, position and rule.
+- That the run stops if someone changes the default action.
 - That less room is enough: a free place for each rule that's new, edited or moved, and one more.
   Over about 500 differences, more rules may be moved than need be.
 - The search in a nearly full firewall, which may miss a plan that exists, and that its plans also
@@ -206,6 +207,9 @@ Only tested:
   with lost replies, late changes, kills and two runs at once.
 - That `--time-limit` stops a run promptly, counts the steps to go, and changes nothing in a run
   that it doesn't stop, and that the HTTP client keeps to the time that a call is given.
+- That a run with `--time-limit` still waits for a step that may have been taken, even past the
+  limit if that step had no strong ETag. The settle time then counts from when the call ended or was
+  cut off. So make `--settle` long enough to cover a slow call and any Retry-After as well.
 - That another run finishes one that stopped, with `--base` or without.
 - That an export reads back as the same list, and which differences are printed.
 - With `--base`, that a run goes on from a list that's further along the plan, and stops at one
