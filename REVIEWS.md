@@ -67,3 +67,63 @@ README.md or NOTES.md allows each of these. Each was seen.
 6. **A run can read a list that matches the file, and still exit with 4.** That happens if the list
    is someone else's tenth edit, or if the default action changed during the last step. The ticket
    for `--time-limit` says that such a run exits with 0.
+
+## 2027-01-07, second review, at 8a30b46
+One bug was found, and it's only slowness. Nothing that was tried disturbed a sample or ended with
+the wrong list. The code hasn't changed since the review above, so its bugs and gaps are still open.
+The usual case is the same as there.
+
+### What was tried
+The built program was run against a scripted firewall on loopback, mostly where that review didn't
+look.
+- https: a good certificate, an untrusted one, one for another host, a dropped handshake, and a
+  step's handshake that outlasts `--time-limit`. That step was never sent.
+- Replies that are chunked, gzipped, slow, preceded by a 1xx, or ended by closing the connection.
+  A FIREWALL_URL with a path or a query, proxy settings, odd tokens, and a closed standard output.
+- About 95,000 random changes of up to about 10 rules, with 0 to 3 spare places. They were rich in
+  rules that differ only by name, and some had swapped names, a mapped rule or a reorder-tmp name.
+  A separate matcher checked each list of each plan, reading a mapped rule both ways. About 500,000
+  dry runs were started from partway, and each found a plan.
+- Moving or editing 100 to 1,000 of 3,000 rules, with just the room that README.md calls enough.
+  Editing every rule of a full list, up to 5,000.
+- Two runs at once with different files, a limit that's lowered during a run, a name twice in the
+  live list, files that are empty, cut short or doubled, and mistyped options.
+
+### Bug
+1. **Editing many overlapping rules in a firewall that's short of room takes minutes to plan.**
+   - Input: the firewall holds r0 to r999, and `max_rules` is 1000. Rule rN allows tcp from any to
+     any on ports 1 to 2000+N. RULES is the same list, with every source changed to 10.0.0.0/8. There
+     are 1,000 tcp samples, from 10.1.2.3 to 10.0.0.9 on ports 1 to 1000. Run with `--dry-run`.
+   - Right answer: a plan in seconds. README.md says that "in a full firewall, 1,000 rules that all
+     match 1,000 samples take about 6 s". On the same machine, reversing these rules took 8 s,
+     renaming them all took 7 s, and this edit with no `max_rules` took 0.14 s.
+   - What it did: it took **368 s** to print a plan, and 365 s with 100 places free. With 250 rules
+     and samples it took 1.6 s, and with 500 it took 25 s, so twice the size takes 15 times as long.
+     1,000 rules with only 100 samples took 35 s. `--time-limit` doesn't interrupt planning, so
+     this can use up a maintenance window.
+   - It takes heavy overlap. Editing 5,000 rules that each match one sample took 5 to 8 s.
+
+### Gaps for the owner to decide
+README.md and NOTES.md don't rule these out. Each was seen.
+1. **The advised rerun can cut off traffic that the stopped run would have protected,** if two rules
+   in RULES differ only by name. The firewall holds ssh (22) and web (443), with a limit of 4. RULES
+   is ssh (22), web (now 22), https (443).
+   - The plan has 5 steps and no warning, and port 443 stays open throughout.
+   - Stop it after step 1, as with a 403, and run it again. The rerun doesn't reuse reorder-tmp-1,
+     and makes reorder-tmp-2 for the same rule. It then warns that it's short of room, and **closes
+     port 443 for three steps.** The warning comes too late to act on, unless a dry run is done first.
+   - With `--base`, the rerun of a like case kept to the first plan.
+2. **A Retry-After date is judged by the local clock, and not by the reply's Date.** The firewall's
+   clock is 10 s behind, and step 2 gets 429 with a date 5 s after its Date. The run takes that as
+   no wait, uses all 10 tries within a few milliseconds, and exits with 4, leaving a temporary rule.
+   `Retry-After: 0` for half a second does the same, though a 429 with no Retry-After gets a second
+   between tries. With a clock that's an hour ahead, those 5 s are taken as 3,605 s.
+3. **A plain run's error doesn't say that running it again removes a colleague's block.** Just before
+   step 2, a colleague puts a rule on top that denies the sample's source. The run rightly stops,
+   but says "no safe plan was found from there" and "Run the command again to finish". It names
+   neither the rule nor the sample. That rerun removes the block, and exits with 0.
+4. **Two kinds of firewall can't be used, and README.md doesn't say so.** Each is exit 3.
+   - One whose list takes over 10 s to arrive. No option raises that.
+   - One that ends its list by closing an https connection with no Content-Length and no TLS close
+     alert. The same reply works over http. The error advises setting
+     `Request.allow_close_delimited`, which a user can't do.
