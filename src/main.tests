@@ -1840,3 +1840,37 @@ test "a run that its time limit stops doesn't hinder another that's running besi
     expect Peers.changes == move_changes
   })
 }
+
+// ## Waiting past the time limit
+
+const short_window = "--settle 2s --time-limit 1s"
+
+// The plan's one step removes ftp. If it's taken twice, it removes ssh too.
+fn with_one_removal(story: fn()) {
+  with_firewall(() => {
+    start_from_ftp_ssh_web([open_ssh()])
+    Peers.rules = [ftp(), open_ssh()]
+    story()
+  })
+}
+
+test "with no ETag, a removal is waited for after its Retry-After, or if its call is cut off" {
+  with_one_removal(() => {
+    Peers.mishaps[0] = each(
+      :answer_then_land(retry_after(3, status: 503), 4s),
+      :answer_then_land(FakeResponse { status: 204, delay_ms: 5000 }, 5s),
+    )
+    expect reorder(short_window).exit_code == 0 and Peers.rules == [open_ssh()]
+    expect reorder(short_window).exit_code == 0 and Peers.writes == 1
+  })
+}
+
+test "a removal that never lands is given its Retry-After and settle time, unless it had an ETag" {
+  with_one_removal(() => {
+    (etags, time) = each((Etags.absent, 5s), (Etags.strong, 0s))
+    Peers.etags = etags
+    Peers.mishaps[0] = :answer_only(retry_after(3, status: 503))
+    run = reorder_for(time, short_window)
+    expect run.exit_code == 4 and run.stderr.contains("1 step to go") and Peers.writes == 1
+  })
+}
