@@ -1874,3 +1874,61 @@ test "a removal that never lands is given its Retry-After and settle time, unles
     expect run.exit_code == 4 and run.stderr.contains("1 step to go") and Peers.writes == 1
   })
 }
+
+type SlowStatus = Int where it is 0 | 202 | 302 | 408 | 503 | 504
+type ReplySeconds = Int where it is 0 | 1 | 5 | 9 | 30
+type StepNumber = Int where 0 <= it <= 3
+
+// The step lands at some share of the time that it has, or never.
+data SlowStep {
+  number: StepNumber,
+  status: SlowStatus,
+  replies_after: ReplySeconds,
+  asks_for: AskedSeconds,
+  lands_at: Quarters?,
+}
+
+type Quarters = Int where 0 <= it <= 4
+
+test "whatever its reply and the limit, a step with no ETag can't land once the run has ended" (
+  step: SlowStep,
+  tenths: Tenths,
+  reread_asks_for: AskedSeconds?,
+) {
+  (limit, settle, delay) = (100ms * tenths + 50ms, 4s, 1s * step.replies_after)
+  is_answered = delay < min(limit, 10s)
+  asks = is_answered and step.status is not 0 | 202
+  window =
+    (if is_answered { delay } else { 10s }) + (if asks { 1s * step.asks_for } else { 0s }) + settle
+  reply = FakeResponse {
+    ..if asks { retry_after(step.asks_for, step.status) } else { FakeResponse {} },
+    status: step.status,
+    delay_ms: delay.ms(),
+  }
+
+  with_base(() => {
+    Peers.etags = :absent
+    Peers.mishaps[step.number] = if step.lands_at is some(quarters) {
+      :answer_then_land(reply, window * quarters / 4)
+    } else {
+      :answer_only(reply)
+    }
+
+    if reread_asks_for is some(seconds) {
+      Peers.read_errors[step.number + 1] = retry_after(seconds, status: 429)
+    }
+
+    closes = Clock.now() + limit
+    process = start_command(command("--settle {settle} --time-limit {limit}"))
+    exit_code = process.wait_for_exit(max(window, limit) + 1500ms) else panic("it's still going")
+    expect Peers.last_write_at <= closes + latency
+    if Peers.changes.size <= step.number {
+      expect Clock.now() >= Peers.last_write_at + window - latency and exit_code == 4
+    }
+
+    // A step that lands in time is seen, unless the firewall won't be read until then.
+    if step.lands_at is not none and 1s * (reread_asks_for else 0) < settle {
+      expect Peers.changes.size > step.number and (exit_code == 0 or step.number < 3)
+    }
+  })
+}
