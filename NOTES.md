@@ -1,9 +1,12 @@
 # Notes
 
 ## Open questions about the spec
-- May `--time-limit` end a run while a step with no ETag could still land? The ticket says to stop
-  within about a second, but a rerun could then send that step again and remove the wrong rule,
-  against rule 4. So in just that case, the run goes on waiting, for at most the settle time.
+- Should a run say that it's waiting past its limit for its last step? It may yet finish, and rule
+  14 then allows no extra line, so it doesn't. After a lost reply, the usual line says how long the
+  wait is. But if the firewall accepted that step and is slow to show it, nothing does.
+- Should `--time-limit` cut off the call of a step with no ETag at all? The run then waits as if the
+  call had timed out, as the ticket says. But a Retry-After in the reply that it missed could have
+  asked for longer, and rule 15 can't cover that.
 
 ## Rules that must always hold
 1. A sample that the old and new lists treat alike gets that treatment at every step.
@@ -27,6 +30,7 @@
 13. With `--time-limit`, no step is sent after the time is up.
 14. A run that the limit doesn't stop takes the same steps, and prints the same lines, as it would
     without the option.
+15. `--time-limit` never shortens the wait for a step with no ETag that may still land.
 
 ## Other rules
 - The firewall's interface is the one in README.md. A rule's name is unique in its list, and the
@@ -99,6 +103,5 @@
 - A dry run with steps to show exits with 3 if its time is up before it has printed them.
 - The limit also ends a wait for a file that's a pipe, or for a reader of the output. It doesn't cut
   short the differences, or the output of a run whose first list matches the file.
-- Past the limit, a step with no ETag is waited for until the settle time has passed since its call
-  ended, whatever Retry-After said. After a Retry-After that ends past the limit, it isn't looked
-  for, so that takes the whole time.
+- While it waits past the limit for a step with no ETag, the run rereads as usual. If a reread's
+  Retry-After outlasts the settle time and a second, it waits out the settle time with no more reads.

@@ -65,9 +65,14 @@ The option works with `--base`, with `--allow-no-etag` and in a dry run, but not
 out until the next run. And a step that was sent in time may still land afterward, so leave a margin
 before the window closes.
 
-**With `--allow-no-etag`, a run can outlast its limit by the settle time and a second.** If its last
-step had no strong ETag and may still land, it waits until that step shows or the settle time is up,
-and sends no other. Otherwise the next run could send the step again, and remove the wrong rule.
+**With `--allow-no-etag`, a run can outlast its limit.** If the step that it has just sent had no
+strong ETag and may still land, it waits until that step shows or the settle time is up, and sends no
+other. Otherwise the next run could send the step again, and remove the wrong rule. The settle time
+starts after the step's Retry-After, however long. If the limit cut the call off, it starts when the
+call would have timed out, 10 s after it began. One last read may then take a second more.
+
+The run says how long it will wait, except when the firewall has accepted the plan's last step and
+is slow to show it.
 
 ## Tying a change to the list that it was written for
 A plain run makes the list match the file, and so undoes whatever a colleague has done since the
@@ -208,8 +213,7 @@ Only tested:
 - That `--time-limit` stops a run promptly, counts the steps to go, and changes nothing in a run
   that it doesn't stop, and that the HTTP client keeps to the time that a call is given.
 - That a run with `--time-limit` still waits for a step that may have been taken, even past the
-  limit if that step had no strong ETag. The settle time then counts from when the call ended or was
-  cut off. So make `--settle` long enough to cover a slow call and any Retry-After as well.
+  limit if that step had no strong ETag, and for the rest of a call that was cut off.
 - That another run finishes one that stopped, with `--base` or without.
 - That an export reads back as the same list, and which differences are printed.
 - With `--base`, that a run goes on from a list that's further along the plan, and stops at one

@@ -6,7 +6,7 @@ import tasks
 const time_for_late_io = 250ms
 
 // With no time limit, `at` is none. The run may go on waiting until `overtime_until`, if that's
-// later, but not for the firewall's Retry-After.
+// later.
 pub data Deadline {
   at: MonotonicTime? = none,
   overtime_until: MonotonicTime = MonotonicTime.distant_past(),
@@ -36,7 +36,7 @@ pub fn Deadline.left(self) -> Duration {
 pub fn Deadline.is_up(self) -> Bool { @left() == 0s }
 
 pub fn Deadline.falls_within(self, wait: Duration) -> Bool {
-  @at is some(at) and wait > 0s and Clock.monotonic() + wait > at
+  @at is some(at) and wait > 0s and Clock.monotonic() + wait > max(at, @overtime_until)
 }
 
 // Returns none if there's time to go on, after the wait that the firewall has asked for.

@@ -8,8 +8,7 @@ import ./policy { Action, Rule }
 import ./safety { Step }
 
 pub const max_tries_per_read = 6
-
-const longest_call = 10s
+pub const longest_call = 10s
 
 pub type Firewall { api: web.Client }
 

@@ -1532,6 +1532,11 @@ test "a wait that fits in the time limit changes nothing that the run does or pr
   })
 }
 
+fn overtime_text(left: Duration) -> Text {
+  "The step has no ETag and may still land, so the run waits up to {left} more, "
+    + "despite --time-limit.\n"
+}
+
 test "with no ETag, the time limit lets a slow step show, and no other is printed or sent" {
   with_base(() => {
     Peers.etags = :absent
@@ -1547,7 +1552,7 @@ test "with no ETag, the time limit lets a slow step show, and no other is printe
         CommandResult { stdout: printed + done_text }
       } else {
         stderr = "reorder: the --time-limit is up, with {left} to go. {partway_text}"
-        CommandResult { exit_code: 4, stdout: printed, stderr }
+        CommandResult { exit_code: 4, stdout: printed + overtime_text(58100ms), stderr }
       }
   })
 }
@@ -1720,16 +1725,21 @@ test "with no ETag, a removal that lands after the time is up can't make a rerun
   })
 }
 
-test "with no ETag, the run outlasts its limit by no more than the settle time" {
+test "with no ETag, the run outlasts its limit just until the step can't land, and says how long" {
   with_base(() => {
     Peers.etags = :absent
-    (response, reason) = each(
-      (FakeResponse { status: 504 }, "the --time-limit is up"),
-      (retry_after(3600, status: 503), long_wait_text(3600)),
+    (response, time, rereading) = each(
+      (FakeResponse { status: 504 }, 20s, "for up to 20s"),
+      (retry_after(3600, status: 503), 3620s, "in 3600s, for up to 20s"),
+      (FakeResponse { status: 504, delay_ms: 60_000 }, 30s, "for up to 28.1s"),
     )
-    Peers.mishaps[1] = :answer_only(response)
-    run = reorder_for(20s, "--time-limit 2s --settle 20s")
-    expect run.exit_code == 4 and run.stderr == stopped_partway(reason, 3) and Peers.writes == 2
+    step = each(1, 3)
+    Peers.mishaps[step] = :answer_only(response)
+    run = reorder_for(time, "--time-limit 2s --settle 20s")
+    expect run.exit_code == 4 and Peers.writes == step + 1
+    expect run.stderr.ends_with(stopped_partway("the --time-limit is up", 4 - step))
+    expect run.stdout.contains("Rereading the list {rereading}.\n")
+    expect run.stdout.contains(overtime_text(time - 1900ms)) == (step < 3)
   })
 }
 

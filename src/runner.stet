@@ -6,7 +6,7 @@ import error
 import tasks
 import ./deadline { Deadline, TimeUp }
 import ./differences
-import ./firewall { Firewall, Listing, Outcome, max_tries_per_read }
+import ./firewall { Firewall, Listing, Outcome, longest_call, max_tries_per_read }
 import ./output
 import ./planner
 import ./policy { Rule, has_unique_names }
@@ -24,6 +24,9 @@ const first_pause = 250ms
 const longest_pause = 15s
 const longest_silent_wait = 1m
 const time_for_last_read = 1s
+
+// A call that ends this near the time limit counts as cut off, in case its timer was early.
+const timer_slack = 10ms
 
 const no_etag_reason: LogLine = "the firewall sent no strong ETag, so a step needs --allow-no-etag"
 
@@ -43,6 +46,11 @@ spec fn is_each_step_waited_for() -> Bool {
 }
 
 spec fn is_wait_cut_short() -> Bool { read_back failed TimeUp(_) }
+
+// A time limit may add to the settle time, but never takes from it.
+spec fn is_settle_time(time: Duration, settle: Duration, deadline: Deadline) -> Bool {
+  if deadline.at is none { time == settle } else { time >= settle }
+}
 
 // The last read that didn't fail had these rules.
 pub spec fn is_latest_list(rules: [Rule]) -> Bool {
@@ -122,9 +130,12 @@ pub fn carry_out(
     or read_back_unguarded failed TimeUp(_)
     or (last Firewall.change(_, seen, _, _) returned outcome
       and (seen.etag is not none or outcome is :not_now(_, _)))
-  claim before read_back_unguarded(_, _, _, time, _, _) { time == settle }
+  claim before read_back_unguarded(_, _, _, time, _, _, _) {
+    is_settle_time(time, settle, deadline)
+  }
+
   claim before read_when_settled(_, expected, time, _, _) {
-    time == settle
+    is_settle_time(time, settle, deadline)
       and last Firewall.change(_, seen, step, _) returned _
       and expected == after_step(seen.rules, step)
   }
@@ -168,13 +179,15 @@ pub fn carry_out(
       fail Stopped { reason: up.with_steps_left(steps.size), may_have_changed }
     }
 
+    sent_at = now()
     outcome = api.change(live, steps[0], deadline)
     may_land = outcome is :accepted | :unknown(_, _)
     if may_land { may_have_changed = true }
 
     var latest: Listing? = none
     seen = (if may_land and live.etag is none {
-      read_back_unguarded(api, outcome, expected, settle, deadline, edit latest)
+      time = settle + time_cut_off(sent_at, deadline)
+      read_back_unguarded(api, outcome, expected, time, deadline, steps.size == 1, edit latest)
     } else {
       read_back(api, outcome, expected, settle, deadline, edit latest)
     }) catch e {
@@ -264,31 +277,51 @@ fn report_off_plan(step: Step, before: [Rule], after: [Rule]) -> Stopped {
   Stopped { reason: "someone else changed {changed}", may_have_changed: true, is_off_plan: true }
 }
 
+// How much longer a step's call might have gone on, but for the time limit.
+fn time_cut_off(sent_at: MonotonicTime, deadline: Deadline) -> Duration {
+  if deadline.at is none or deadline.left() > timer_slack { return 0s }
+  max(sent_at + longest_call - now(), 0s).round_up(100ms)
+}
+
 // A step with no ETag could land on top of the next run's, and hit the wrong rule. So the time
-// limit can't end the run until that step shows or the settle time is up.
+// limit can't end the run until that step shows, or the settle time has passed after its wait.
 fn read_back_unguarded(
   api: Firewall,
   outcome: Outcome,
   expected: [Rule],
   settle: Duration,
   deadline: Deadline,
+  is_last_step: Bool,
   edit latest: Listing?,
 ) -> Listing {
-  claim if fails TimeUp(_) { has_waited(settle) }
+  claim if fails TimeUp(_) {
+    has_waited(if outcome is :unknown(_, wait) { wait + settle } else { settle })
+  }
 
-  settled_at = now() + settle
+  settled_at = now() + if outcome is :unknown(_, wait) { wait + settle } else { settle }
   extended = Deadline { ..deadline, overtime_until: settled_at + time_for_last_read }
-  read_back(api, outcome, expected, settle, extended, edit latest) catch TimeUp(up) {
-    if now() < settled_at {
-      note(
-        "The step has no ETag and may still land, so the run waits out its {settle} to settle.",
-        extended,
-      )
-    }
+  tasks.cancel_when(
+    () => read_back(api, outcome, expected, settle, extended, edit latest),
+    () => {
+      // After its last step the run may yet finish, so it prints what it would with no limit.
+      if not is_last_step and tasks.sleep(deadline.left()) is :woke {
+        note_overtime(settled_at, extended)
+      }
 
+      while tasks.sleep(forever) is :woke {}
+    },
+  ) catch TimeUp(up) {
+    note_overtime(settled_at, extended)
     sleep_until(settled_at)
     fail up
   }
+}
+
+fn note_overtime(settled_at: MonotonicTime, deadline: Deadline) {
+  left = (settled_at - Clock.monotonic()).round_up(100ms)
+  if left <= 0s { return }
+  action = "the run waits up to {left} more, despite --time-limit"
+  note("The step has no ETag and may still land, so {action}.", deadline)
 }
 
 // Returns the list once the last call can no longer change it. Until then, `latest` is the last

@@ -13,7 +13,7 @@ import time
 
 sys.dont_write_bytecode = True
 sys.path.insert(0, str(pathlib.Path(__file__).resolve().parent.parent / "demo"))
-from firewall import Firewall
+from firewall import Firewall, Handler
 
 
 def rules(count):
@@ -92,6 +92,26 @@ def test_slow_connection():
     assert stopped_on_time(run, 3) and "1 step to go. Nothing was changed" in run.stderr
 
 
+class SlowHandler(Handler):
+    """Sends no strong ETag, and takes 5 s over a removal."""
+
+    def etag(self):
+        return "W/0"
+
+    def do_DELETE(self):
+        threading.Timer(5, self.server.listing["rules"].pop, [0]).start()
+        self.rfile.read()  # This ends when the call is cut off.
+        self.close_connection = True
+
+
+def test_cut_off_step():
+    arrange(rules(2), rules(2)[1:])
+    server.RequestHandlerClass = SlowHandler
+    run = reorder("a step that's cut off", "--allow-no-etag", "--settle", "2s", "--time-limit", "1s")
+    server.RequestHandlerClass = Handler
+    assert run.returncode == 0 and server.listing["rules"] == rules(2)[1:]
+
+
 def test_blocked_output():
     for room, options, exit_code in ((0, [], 3), (30, [], 3), (300, [], 4), (300, ["--dry-run"], 3)):
         arrange([], rules(20))
@@ -127,6 +147,7 @@ def test_slow_planning():
 
 test_no_answer()
 test_slow_connection()
+test_cut_off_step()
 test_blocked_output()
 test_blocked_last_line()
 test_blocked_file()
