@@ -1942,3 +1942,25 @@ test "whatever its reply and the limit, a step with no ETag can't land once the 
     }
   })
 }
+
+// ## Rules that differ only by name
+
+test "a rerun reuses a temporary rule that's a copy of two rules, and needs no more room" {
+  with_base(() => {
+    desired = [open_ssh(), rule("web allow tcp any any 22"), rule("https allow tcp any any 443")]
+    write_file("rules.json", json.encode(desired))
+    Peers.rules = [open_ssh(), open_web()]
+    Peers.max_rules = 4
+    Peers.watched = [to_port(22), to_port(443)]
+    Peers.kept = [:allow, :allow]
+    done = each(1..=4)
+    Peers.mishaps[done] = :answer_only(FakeResponse { status: 403 })
+    stopped = reorder()
+    expect stopped.exit_code == 4 and stopped.stdout.starts_with("Planned 5 steps.\ninsert")
+
+    rerun = reorder()
+    expect rerun.stdout.starts_with("Planned {(5 - done).with_noun("step", "steps")}.\n")
+    expect rerun.exit_code == 0 and Peers.rules == desired
+    expect not rerun.stdout.contains(room_text) and not rerun.stdout.contains("reorder-tmp-2")
+  })
+}
