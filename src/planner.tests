@@ -270,6 +270,57 @@ fn check_tight_plan(
   }
 }
 
+// ## Rules that differ only by name
+
+// Some of `count` names in any order, on rules of so few kinds that many are alike.
+fn alike_rules(edit rng: random.Rng, count: Size, kinds: Size) -> List<Rule> {
+  var rules = List.filled_by(count, number => {
+    kind = rng.below(kinds)
+    rule(
+      "r{number} {if kind == 2 { "deny" } else { "allow" }} tcp any any {1 + kind / 2}-{1 + kind}"
+    )
+  })
+
+  rng.shuffle(edit rules)
+  rules[rng.below(min(count, 3))..]
+}
+
+// Keeps about half of the rules as they are, and edits, moves, adds or drops the others.
+fn alike_lists(seed: u64) -> (List<Rule>, List<Rule>) {
+  var rng = random.new(seed)
+  (count, kinds) = (1 + rng.below(8), 1 + rng.below(4))
+  original = alike_rules(edit rng, count, kinds)
+  var desired = original.filter(_ => rng.below(2) == 0)
+  for one in alike_rules(edit rng, count, kinds) {
+    if desired.all(kept => kept.name != one.name) {
+      desired.insert(rng.below(desired.size + 1), one)
+    }
+  }
+
+  (original, desired)
+}
+
+fn room_needed(start: [Rule], steps: [Step]) -> Size {
+  lists_on_the_way(start, steps).map(rules => rules.size).max() else panic("no lists")
+}
+
+test "wherever a run with room stops, a rerun needs no more room or steps than it had left" (
+  seed: u64,
+) {
+  (original, desired) = alike_lists(seed)
+  first = plan(goal_for(original, desired), original) else panic("no plan")
+  for done, live in lists_on_the_way(original, first.steps) {
+    goal = with_limit(room_needed(live, first.steps[done..]), live, desired)
+    rerun = plan(goal, live) else panic("no plan")
+    expect rerun.protects == :every_connection and rerun.steps.size <= first.steps.size - done
+  }
+}
+
+test "wherever a run that's short of room stops, a rerun finds a plan" (seed: u64, spare: Spare) {
+  (original, desired) = alike_lists(seed)
+  check_tight_plan(original, desired, [1, 2, 3, 4], :deny, spare)
+}
+
 // ## Rules in mapped form
 // A firewall may apply a rule for ::ffff:192.0.2.1 to 192.0.2.1, or to nothing.
 
