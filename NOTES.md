@@ -72,7 +72,8 @@
 - A rule that needn't move is never taken out to make room. The search for an order gives up after
   20,000 dead ends.
 - Temporary rules are named reorder-tmp-N, with a number that neither list uses. A later run reuses
-  or removes any that were left.
+  or removes any that were left. One that's a copy of several rules stands for whichever leaves the
+  plan needing the least room, and then the fewest steps.
 - An unknown field is refused, in the files and in the firewall's list. So is a network with bits
   set after its prefix, such as 10.1.2.3/8.
 - Rules are compared by value, so 10.0.0.5 equals 10.0.0.5/32, which is how it's sent.

@@ -157,6 +157,12 @@ or is edited goes in as a temporary copy until its name is free. That order prot
 connection, sampled or not. If the firewall is too full for it, the command searches for an order
 that protects the samples, and says so.
 
+A rerun reuses the temporary rules that it finds, and needs no more room than the run that stopped,
+even if some rules differ only by name. That can't be promised in two cases, unless it has `--base`:
+- The run that stopped was short of room. The rerun then searches afresh, and may take a temporary
+  rule for a copy of another rule that's alike. So it may choose another order, or find none.
+- The lists have over about 500 differences, when the rerun may move more rules than need be.
+
 ## What's proved, and what's only tested
 The proofs are about the lists that the command reads and the calls that it makes. They don't show
 that a run ends, or that it can't panic. They assume that the default action doesn't change.
@@ -214,7 +220,7 @@ Only tested:
   that it doesn't stop, and that the HTTP client keeps to the time that a call is given.
 - That a run with `--time-limit` still waits for a step that may have been taken, even past the
   limit if that step had no strong ETag, and for the rest of a call that was cut off.
-- That another run finishes one that stopped, with `--base` or without.
+- That another run finishes one that stopped, with `--base` or without, and needs no more room.
 - That an export reads back as the same list, and which differences are printed.
 - With `--base`, that a run goes on from a list that's further along the plan, and stops at one
   that's earlier.

@@ -137,9 +137,57 @@ fn next_role(live: [Rule], from: Size, desired: [Rule], to: Size, partner: Size?
 
 // For each live rule that needn't move, the position of the desired rule that it is or stands for.
 fn pair_up(live: [Rule], desired: [Rule]) -> Map<Size, Size> {
+  has_choice = live.any(rule => {
+    is_temporary(rule, desired) and desired.count(wanted => is_copy(rule, wanted)) > 1
+  })
+
+  if has_choice { return best_partners(live, desired) }
+
   var partners = Map<Size, Size>()
   for change in diff.items(with_real_names(live, desired), desired) {
     if change is :same(from, to) { partners[from] = to }
+  }
+
+  partners
+}
+
+type Choice = skip_desired | pair | skip_live
+
+// A stand-in could stand for any of several rules that differ only by name, and a diff can't
+// express that. So this finds the best pairs for every top part of `live` with every top part of
+// `desired`. They're scored by their number, since each saves a place, and then by the steps that
+// they save.
+fn best_partners(live: [Rule], desired: [Rule]) -> Map<Size, Size> {
+  live_names = names_of(live)
+  var best = List.filled(desired.size + 1, (0, 0)), choices = List<List<Choice>>()
+  for rule in live {
+    is_stand_in = is_temporary(rule, desired)
+    var next: List<(Int, Int)> = [(0, 0)], chosen = List<Choice>()
+    for to, wanted in desired {
+      var paired = (0, 0)
+      if rule == wanted or (is_stand_in and is_copy(rule, wanted)) {
+        // A move takes four steps. A stand-in only saves any if its rule would need a new one.
+        saved = if not is_stand_in { 4 } else if live_names.has(wanted.name) { 2 } else { 0 }
+        paired = (best[to].0 + 1, best[to].1 + saved)
+      }
+
+      most = max(next[to], max(paired, best[to + 1]))
+      chosen.push(
+        if next[to] == most { :skip_desired } else if paired == most { :pair } else { :skip_live }
+      )
+      next.push(most)
+    }
+
+    best = next
+    choices.push(chosen)
+  }
+
+  var partners = Map<Size, Size>(), from = live.size, to = desired.size
+  while from > 0 and to > 0 {
+    choice = choices[from - 1][to - 1]
+    if choice is not :skip_desired { from -= 1 }
+    if choice is not :skip_live { to -= 1 }
+    if choice is :pair { partners[from] = to }
   }
 
   partners
