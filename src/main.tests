@@ -1964,3 +1964,36 @@ test "a rerun reuses a temporary rule that's a copy of two rules, and needs no m
     expect not rerun.stdout.contains(room_text) and not rerun.stdout.contains("reorder-tmp-2")
   })
 }
+
+// ## Someone else's edit, with no base
+
+fn admin_block() -> Rule { rule("incident deny any 203.0.113.7 any any") }
+
+const undo_text = "The list may be partly changed. "
+  + "Running again will undo the edit unless it's first put into RULES.\n"
+
+test "a colleague's block that stops the run is printed, and stays once it's put into RULES" {
+  with_base(() => {
+    Peers.mishaps[1] = :outside_edit_first(admin_block())
+    run = reorder()
+    expect run.exit_code == 4 and Peers.writes == 2
+    expect run.stdout.ends_with("\nAdded incident: deny any from 203.0.113.7/32 to any\n")
+    expect run.stderr
+      == "reorder: someone else changed the list, and no safe plan was found from there. "
+        + "Sample admin changed from allow to deny. {undo_text}"
+
+    Peers.kept = [:deny]
+    write_file("rules.json", json.encode([admin_block()] + lists_on_plan()[4]))
+    expect reorder().exit_code == 0 and Peers.rules == [admin_block()] + lists_on_plan()[4]
+    expect Peers.changes.all(change => not change.contains("incident"))
+  })
+}
+
+test "a colleague's block of no sample is removed, and isn't printed as a difference" {
+  with_base(() => {
+    Peers.mishaps[1] = :outside_edit_first(incident())
+    run = reorder()
+    expect run.exit_code == 0 and run.stderr == "" and differences_in(run).is_empty()
+    expect Peers.rules == lists_on_plan()[4]
+  })
+}
