@@ -1997,3 +1997,71 @@ test "a colleague's block of no sample is removed, and isn't printed as a differ
     expect Peers.rules == lists_on_plan()[4]
   })
 }
+
+type Meddling = block_admin | add_rule | revoke_ssh | revoke_ftp | edit_web | reverse_all
+
+fn meddle(edit rules: List<Rule>, meddling: Meddling) {
+  match meddling {
+    :block_admin => _ = rules.push_unique(admin_block())
+    :add_rule => _ = rules.push_unique(dns())
+    :revoke_ssh => rules.retain(one => one.name != "ssh")
+    :revoke_ftp => rules.retain(one => one.name != "ftp")
+    :edit_web => for edit one in rules {
+      if one.name == "web" { one = rule("web deny tcp any any 1-443") }
+    }
+    :reverse_all => rules.reverse()
+  }
+}
+
+// The edit is made to the list before the step, so one that comes after the step also undoes it.
+test "whatever edit stops a run, it prints what a run with a base does, and advises no plain rerun" (
+  step: StepNumber,
+  meddlings: List<Meddling>,
+  is_after_step: Bool,
+  is_full: Bool,
+) {
+  var edited = copy lists_on_plan()[step]
+  for meddling in meddlings { meddle(edit edited, meddling) }
+  if lists_on_plan().has(edited) { return }
+
+  with_base(() => {
+    if is_full { Peers.max_rules = max(edited.size, 4) }
+    runs = ["", "--base base.json"].map(option => {
+      Peers.rewrite(lists_on_plan()[0])
+      Peers.mishaps[Peers.writes + step] = if is_after_step {
+        :then_rewrite(edited)
+      } else {
+        :rewrite_first(edited)
+      }
+
+      reorder(option)
+    })
+
+    is_cut_off = treatment(edited, :deny, samples()[1]) == :deny
+    if runs[0].exit_code == 0 {
+      expect not is_cut_off and differences_in(runs[0]).is_empty()
+      return
+    }
+
+    expect runs[0].exit_code == 4 and runs[0].stderr.ends_with(undo_text)
+    expect differences_in(runs[0]) == differences_in(runs[1])
+    expect runs[0].stderr.starts_with(runs[1].stderr.cut('.').0)
+    expect runs[0].stderr.contains("Sample admin changed from allow to deny.") == is_cut_off
+  })
+}
+
+test "the tenth edit is reported too, and so is one that comes with a new default action" {
+  with_base(() => {
+    Peers.etags = :absent
+    last = each(9, 0)
+    for n in 0..=last {
+      Peers.mishaps[n] = :then_outside_edit(rule("n{n} allow udp any any 123"))
+    }
+
+    process = start_command(command())
+    wait(1s)
+    if last == 0 { Peers.default = "allow" }
+    expect process.wait_for_exit(1h) == 4 and process.stderr().ends_with(undo_text)
+    expect process.stdout().ends_with("\nAdded n{last}: allow udp from any to any port 123\n")
+  })
+}
