@@ -48,6 +48,9 @@
 - Without `--base`, a rule that someone else adds during a run is removed, like any other that isn't
   in the file. But the run stops if their edit changes a protected sample's treatment, and at their
   tenth edit. With or without it, the run stops if the default action changes.
+- Without `--base`, a run that stops on reading someone else's edit reports that edit alone, and the
+  first protected sample that it changed. It does so too if the edit hid an accepted step or came
+  with a new default action, but not if `--time-limit` is what stops the run.
 - An ETag is strong unless it's blank, is `*`, or begins with `W/` or `w/`. It needn't be in quotes.
   None is needed to find that the list matches the file, or that there's no safe plan.
 - A step is tried up to 10 times after a lost reply, a 5xx, a 408, a 409, a 412 or a 429, and is

@@ -33,7 +33,7 @@ settle time, and announces any wait of over a minute after a step.
 | 1 | No safe plan was found. Nothing was changed. |
 | 2 | A file, an option or a setting is wrong. Nothing was changed. |
 | 3 | The firewall couldn't be read or reached, or sent no strong ETag, or turned the first step away with a 4xx, or the output couldn't be written, or `--time-limit` stopped the run. Nothing was changed. |
-| 4 | It stopped partway, and may have left temporary rules. Run it again to finish, unless the error asks for a fresh export. |
+| 4 | It stopped partway, and may have left temporary rules. Run it again to finish, unless the error asks for a fresh export or warns that this would undo someone's edit. |
 | 5 | With `--base`, the list isn't on the plan. Nothing was changed. |
 
 **A step is only sent if its list came with a strong ETag,** since nothing else can stop a position
@@ -76,7 +76,13 @@ is slow to show it.
 
 ## Tying a change to the list that it was written for
 A plain run makes the list match the file, and so undoes whatever a colleague has done since the
-file was written. To stop instead, export the list, and name that export as the base:
+file was written. If an edit during the run stops it, as by changing a protected sample's treatment,
+it prints the differences as described below, and names such a sample:
+
+    Added incident: deny any from 203.0.113.7/32 to any
+    reorder: someone else changed the list, and no safe plan was found from there. Sample admin changed from allow to deny. The list may be partly changed. Running again will undo the edit unless it's first put into RULES.
+
+To stop at any edit instead, export the list, and name that export as the base:
 
     $ tmp/main --export > base.json
     $ cp base.json rules.json                                        # then edit rules.json

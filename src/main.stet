@@ -61,13 +61,18 @@ table Cause | exit_code: u8 | outcome: LogLine {
   unchanged | 3             | "Nothing was changed."
   partway   | 4             | "The list may be partly changed. Run the command again to finish."
   left_plan | 4             | "The list may be partly changed. Take a fresh export with --export."
+  edited    | 4             | "The list may be partly changed. Running again will undo the edit unless it's first put into RULES."
   off_plan  | 5             | "Nothing was changed."
 }
 
 type Failure { cause: Cause, reason: LogLine }
 
-fn cause_of(stop: runner.Stopped) -> Cause {
-  if stop.is_off_plan { :left_plan } else if stop.may_have_changed { :partway } else { :unchanged }
+fn cause_of(stop: runner.Stopped, has_base: Bool) -> Cause {
+  if stop.is_edited {
+    return if has_base { :left_plan } else { :edited }
+  }
+
+  if stop.may_have_changed { :partway } else { :unchanged }
 }
 
 fn why_no_plan(goal: Goal) -> LogLine {
@@ -186,8 +191,8 @@ fn run(rules_file: Path, samples_file: Path, options: Options) {
       and limit <= start.rules.size + rules.size
   }
 
-  // Every cause but these two is reported with "Nothing was changed".
-  claim if fails Failure(failure) and failure.cause is not :partway | :left_plan {
+  // Every cause but these three is reported with "Nothing was changed".
+  claim if fails Failure(failure) and failure.cause is not :partway | :left_plan | :edited {
     Firewall.change never called
       or any Firewall.read(_, _, _) returned start { runner.shows_no_change(start) }
   }
@@ -256,7 +261,7 @@ fn run(rules_file: Path, samples_file: Path, options: Options) {
     keep_to_plan: base is not none,
     deadline,
   ) catch e {
-    fail Failure { cause: cause_of(e), reason: e.reason }
+    fail Failure { cause: cause_of(e, has_base: base is not none), reason: e.reason }
   }
 
   deadline.limit_note(() => output.note("The firewall's list matches the file."))

@@ -9,7 +9,7 @@ import ./differences
 import ./firewall { Firewall, Listing, Outcome, longest_call, max_tries_per_read }
 import ./output
 import ./planner
-import ./policy { Rule, has_unique_names }
+import ./policy { Rule, has_unique_names, treatment }
 import ./progress { is_next_step, is_rest_of }
 import ./safety {
   Goal, Step, after_step, fits, is_harmless, is_harmless_plan, is_safe, is_safe_plan,
@@ -30,7 +30,8 @@ const timer_slack = 10ms
 
 const no_etag_reason: LogLine = "the firewall sent no strong ETag, so a step needs --allow-no-etag"
 
-pub data Stopped { reason: LogLine, may_have_changed: Bool, is_off_plan: Bool = false }
+// `is_edited` means that it stopped at someone else's change to the rules.
+pub data Stopped { reason: LogLine, may_have_changed: Bool, is_edited: Bool = false }
 
 type Setbacks { failed_tries: Int = 0, outside_edits: Int = 0 }
 
@@ -171,16 +172,17 @@ pub fn carry_out(
       fail Stopped { reason: no_etag_reason, may_have_changed }
     }
 
+    step = steps[0]
     var expected = copy live.rules
-    steps[0].apply(edit expected)
+    step.apply(edit expected)
 
-    announce(goal, steps[0], deadline) catch e {
+    announce(goal, step, deadline) catch e {
       TimeUp(up) = e else fail Stopped { reason: "{e}", may_have_changed }
       fail Stopped { reason: up.with_steps_left(steps.size), may_have_changed }
     }
 
     sent_at = now()
-    outcome = api.change(live, steps[0], deadline)
+    outcome = api.change(live, step, deadline)
     may_land = outcome is :accepted | :unknown(_, _)
     if may_land { may_have_changed = true }
 
@@ -200,10 +202,11 @@ pub fn carry_out(
     if seen.rules != start.rules { may_have_changed = true }
 
     // Someone else may have taken some of the steps, as another run of the same command would.
+    is_edited = seen.rules != expected and seen.rules != live.rules
     var overtaken: Size? = none
-    if keep_to_plan and seen.rules != expected and seen.rules != live.rules {
+    if keep_to_plan and is_edited {
       overtaken = progress.steps_done(live.rules, steps, seen.rules)
-      if overtaken is none { fail report_off_plan(steps[0], live.rules, seen.rules) }
+      if overtaken is none { fail report_edit(step, live.rules, seen.rules) }
     }
 
     {
@@ -213,7 +216,7 @@ pub fn carry_out(
       if outcome is :accepted
           and seen.rules != goal.desired
           and overtaken is none
-          and is_missing(steps[0], live.rules, seen.rules) {
+          and is_missing(step, live.rules, seen.rules) {
         fail error.other("the firewall accepted the step, but it isn't in the list after {settle}")
       }
 
@@ -232,9 +235,8 @@ pub fn carry_out(
         note_replan("The list is further along the plan", steps, deadline)
       } else {
         setbacks.count_outside_edit()
-        plan = planner.plan(goal, seen.rules) else fail error.other(
-          "someone else changed the list, and no safe plan was found from there"
-        )
+        plan =
+          planner.plan(goal, seen.rules) else fail error.other("no safe plan was found from there")
         steps = copy plan.steps
         deadline.limit_io(() => output.print_new_plan(plan))
         setbacks.failed_tries = 0
@@ -242,7 +244,14 @@ pub fn carry_out(
 
       live = seen
     } catch e {
-      TimeUp(up) = e else fail Stopped { reason: "{e}", may_have_changed }
+      TimeUp(up) = e else {
+        if keep_to_plan or not is_edited { fail Stopped { reason: "{e}", may_have_changed } }
+
+        // Nothing will keep the next run from undoing this edit, so the user has to hear of it.
+        stop = report_edit(step, live.rules, seen.rules)
+        fail Stopped { ..stop, reason: "{stop.reason}, and {e}{disturbed_sample(goal, seen)}" }
+      }
+
       if steps.is_empty() { return }
       fail Stopped { reason: up.with_steps_left(steps.size), may_have_changed }
     }
@@ -263,7 +272,7 @@ fn announce(goal: Goal, step: Step, deadline: Deadline) {
 }
 
 // The step's own rule is left out, since the step may or may not have been taken.
-fn report_off_plan(step: Step, before: [Rule], after: [Rule]) -> Stopped {
+fn report_edit(step: Step, before: [Rule], after: [Rule]) -> Stopped {
   claim result.may_have_changed
 
   name = step.rule.name
@@ -274,7 +283,20 @@ fn report_off_plan(step: Step, before: [Rule], after: [Rule]) -> Stopped {
   output.note_differences(lines)
 
   changed: LogLine = if lines.is_empty() { "rule {name}" } else { "the list" }
-  Stopped { reason: "someone else changed {changed}", may_have_changed: true, is_off_plan: true }
+  Stopped { reason: "someone else changed {changed}", may_have_changed: true, is_edited: true }
+}
+
+// A sentence to add to an error, if `seen` has changed a protected sample's treatment.
+fn disturbed_sample(goal: Goal, seen: Listing) -> LogLine {
+  for sample in goal.samples {
+    was = treatment(goal.original, goal.default, sample)
+    is_now = treatment(seen.rules, seen.default, sample)
+    if is_now != was and was == treatment(goal.desired, goal.default, sample) {
+      return ". Sample {sample.name} changed from {was.name} to {is_now.name}"
+    }
+  }
+
+  ""
 }
 
 // How much longer a step's call might have gone on, but for the time limit.
@@ -481,9 +503,8 @@ fn Setbacks.count_failed_try(edit self) {
   }
 }
 
+// Its failure is worded to follow "someone else changed the list, and".
 fn Setbacks.count_outside_edit(edit self) {
   @outside_edits += 1
-  if @outside_edits == max_outside_edits {
-    fail error.other("someone else keeps changing the list")
-  }
+  if @outside_edits == max_outside_edits { fail error.other("keeps changing it") }
 }
