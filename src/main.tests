@@ -1,6 +1,7 @@
 // These tests run the real main against a fake firewall, on a simulated network and clock.
 import json
 import tasks
+import time
 import server/scenarios {
   Behavior, CommandResult, FakeResponse, PeerRequest, Peers, peer_address, run_command, set_peer,
   set_peer_behavior, start_command, wait, write_file,
@@ -2063,5 +2064,40 @@ test "the tenth edit is reported too, and so is one that comes with a new defaul
     if last == 0 { Peers.default = "allow" }
     expect process.wait_for_exit(1h) == 4 and process.stderr().ends_with(undo_text)
     expect process.stdout().ends_with("\nAdded n{last}: allow udp from any to any port 123\n")
+  })
+}
+
+// ## A firewall with a clock of its own
+
+// Asks for a wait by a date, on a clock that's `ahead` of ours. It's for a call that comes at once.
+fn retry_at_date(seconds: Int, ahead: Duration, status: Int = 429) -> FakeResponse {
+  date = Clock.now() + ahead
+  FakeResponse {
+    status,
+    headers: [
+      ("date", time.format_http(date)),
+      ("retry-after", time.format_http(date + 1s * seconds)),
+    ],
+  }
+}
+
+test "a step waits for a date on a clock that's behind, and for a second after Retry-After: 0" {
+  with_base(() => {
+    (answer, asked) = each((retry_at_date(5, ahead: -10s), 5s), (retry_after(0, status: 429), 1s))
+    Peers.mishaps[1] = :answer_only(answer)
+    expect reorder_for(asked, "").exit_code == 0 and Peers.changes == move_changes
+  })
+}
+
+test "dates on a clock that's an hour ahead don't use up the time limit" {
+  with_base(() => {
+    Peers.read_errors[0] = retry_at_date(2, ahead: 1h)
+    Peers.mishaps[1] = :answer_only(retry_at_date(2, ahead: 1h))
+    process = start_command(command("--time-limit 10m"))
+    wait(1900ms)
+    expect Peers.reads == 1 and Peers.writes == 0
+    wait(2s)
+    expect Peers.reads == 3 and Peers.writes == 2
+    expect process.wait_for_exit(500ms) == 0
   })
 }
