@@ -2101,3 +2101,70 @@ test "dates on a clock that's an hour ahead don't use up the time limit" {
     expect process.wait_for_exit(500ms) == 0
   })
 }
+
+type WaitSeconds = Int where it is -5 | 0 | 1 | 5 | 30 | 61 | 3600
+type Skew = Int where -400_000_000 <= it <= 400_000_000
+
+test "on any clock, a date is the same as its seconds, and no wait is the same as no Retry-After" (
+  status: ErrorStatus,
+  seconds: WaitSeconds,
+  skew: Skew,
+  is_after_refusal: Bool,
+  has_limit: Bool,
+) {
+  (is_of_step, call) = each((false, 0), (false, 1), (true, 1))  // the first read, a reread, a step
+  with_base(() => {
+    runs = ["plain", "seconds", "date"].map(form => {
+      answer = match form {
+        "date" => retry_at_date(seconds, ahead: 1s * skew, status)
+        "plain" if seconds <= 0 => FakeResponse { status }
+        else => retry_after(max(seconds, 0), status)
+      }
+
+      Peers.rewrite(lists_on_plan()[0])
+      Peers.mishaps = Map()
+      Peers.read_errors = Map()
+      if is_after_refusal {
+        Peers.mishaps[Peers.writes] = :answer_only(FakeResponse { status: 412 })
+      }
+
+      if is_of_step {
+        Peers.mishaps[Peers.writes + call] = :answer_only(answer)
+      } else {
+        Peers.read_errors[Peers.reads + call] = answer
+      }
+
+      began = Clock.now()
+      process =
+        start_command(command("--settle 4s {if has_limit { "--time-limit 10m" } else { "" }}"))
+      exit_code = process.wait_for_exit(2h) else panic("the run is still going")
+      took = Clock.now() - began
+      wait(1h)
+      (CommandResult { exit_code, stdout: process.stdout(), stderr: process.stderr() }, took)
+    })
+
+    for (run, took) in runs {
+      expect run == runs[0].0
+      expect (took - runs[0].1).abs() < 200ms  // A pause between reads has some jitter.
+    }
+  })
+}
+
+test "a date is counted by our clock if the reply has no valid Date" {
+  with_base(() => {
+    until = Clock.now().round_down(1s) + 5s
+    dates: List<(Text, Text)> = each([], [("date", "")], [("date", "yesterday")])
+    answer = FakeResponse {
+      status: 429,
+      headers: dates + [("retry-after", time.format_http(until))],
+    }
+
+    if each(true, false) {
+      Peers.read_errors[each(0, 1)] = answer
+    } else {
+      Peers.mishaps[1] = :answer_only(answer)
+    }
+
+    expect reorder().exit_code == 0 and until <= Clock.now() <= until + 1100ms
+  })
+}
