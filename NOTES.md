@@ -31,6 +31,7 @@
 14. A run that the limit doesn't stop takes the same steps, and prints the same lines, as it would
     without the option.
 15. `--time-limit` never shortens the wait for a step with no ETag that may still land.
+16. The wait that a reply asks for doesn't depend on the local clock, if the reply has a Date.
 
 ## Other rules
 - The firewall's interface is the one in README.md. A rule's name is unique in its list, and the

@@ -25,7 +25,8 @@ A firewall on another machine needs an https URL. `--dry-run` prints the plan an
 `--settle TIME` is the longest that a change may take to show in the list, and is 60s by default.
 After a lost reply, the command rereads the list until it sees the change or that time is up, and
 then replans. If an error reply has Retry-After, it makes no call until that's up, even past the
-settle time, and announces any wait of over a minute after a step.
+settle time, and announces any wait of over a minute after a step. A date there is counted from the
+reply's Date, or by the local clock if it has no valid one. One that comes to no wait is ignored.
 
 | Exit code | Meaning |
 |-|-|

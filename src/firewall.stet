@@ -2,6 +2,7 @@
 import json { Json }
 import system
 import tasks
+import time
 import web { Http }
 import ./deadline { Deadline }
 import ./policy { Action, Rule }
@@ -65,7 +66,7 @@ fn Firewall.fetch(self, call: web.Request, tries: Int, deadline: Deadline) -> we
   last = tasks.cancel_when(
     () => web.with_retries(call, retry, () => {
       sent = @api.send("/rules", call)
-      if not deadline.falls_within(asked_wait(sent) else 0s) { return sent }
+      if not deadline.falls_within(asked_wait(sent) else 0s) { return with_wait_in_seconds(sent) }
       asks_too_much = sent
       :canceled(none)  // This is never tried again.
     }),
@@ -73,6 +74,22 @@ fn Firewall.fetch(self, call: web.Request, tries: Int, deadline: Deadline) -> we
   )
 
   asks_too_much else last
+}
+
+// The HTTP client would count a date from our clock, so it's shown the wait that was asked for.
+fn with_wait_in_seconds(sent: web.SendResult) -> web.SendResult {
+  :response(response) = sent else return sent
+  if response.ok() or not response.headers.has("retry-after") { return sent }
+
+  seconds = asked_wait(sent).map(wait => "{wait.round_up(1s).seconds()}")
+  given = response.headers.list()
+  var fields = List<(Str, Str)>()
+  for (name, value) in given {
+    if not name.equals_no_case_ascii("retry-after") { fields.push((name, value)) }
+  }
+
+  if seconds is some(value) { fields.push(("retry-after", value)) }
+  :response(web.Response { ..response, headers: web.Headers.of(fields) })
 }
 
 // What's known of a change once its call has ended. `unknown` may still take effect later. `wait`
@@ -95,7 +112,7 @@ pub fn Firewall.change(self, seen: Listing, step: Step, deadline: Deadline) -> O
 
   // The call is given no more than the time that's left.
   claim before web.Client.send(_, _, call) {
-    last Deadline.left(deadline) returned left and call.timeout is some(time) and time <= left
+    last Deadline.left(deadline) returned left and call.timeout is some(given) and given <= left
   }
 
   // A step only counts as not taken if it never left, or got a 4xx.
@@ -130,11 +147,21 @@ pub fn Firewall.change(self, seen: Listing, step: Step, deadline: Deadline) -> O
   :refused(describe(sent))
 }
 
-// The reply's Retry-After, however long. A call has to set `truncate_body`, or an error whose body
-// broke off would come without its headers.
+// The reply's Retry-After, however long, unless that comes to no wait. A call has to set
+// `truncate_body`, or an error whose body broke off would come without its headers.
 fn asked_wait(sent: web.SendResult) -> Duration? {
+  claim if result is some(wait) { wait > 0s }
+  claim if sent is :response(response) and date_of(response) is not none { Clock.now never called }
+
   :response(response) = sent else return none
-  response.retry_after(Clock.now(), limit: forever)
+  wait = try response.retry_after(date_of(response) else Clock.now(), limit: forever)
+  if wait > 0s { wait } else { none }
+}
+
+// The firewall's own time. A two-digit year gets its century from Retry-After, and not our clock.
+fn date_of(response: web.Response) -> Moment? {
+  until = time.parse_http(try response.header("retry-after"), Moment.epoch())
+  time.parse_http(try response.header("date"), until else Moment.epoch())
 }
 
 // `shows_not_done` also trusts a 503 that has Retry-After, but this firewall only promises that of

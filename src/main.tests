@@ -844,7 +844,9 @@ test "whichever calls get a Retry-After, none is made until it's up" (
     }
 
     exit_code = start_command(command("--settle 4s")).wait_for_exit(1000h)
-    may_stop = Peers.read_errors.has(0) or of_steps.any(one => one.status == 403)
+    may_stop = Peers.read_errors.has(0)
+      or of_steps.any(one => one.status == 403)
+      or of_reads.any(one => one.seconds == 0 and one.status is 302 | 403 | 409 | 412)
     expect exit_code == 0 or (may_stop and exit_code is some(3 | 4))
     expect Peers.changes == planned_changes[..Peers.changes.size]
   })
