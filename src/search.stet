@@ -21,7 +21,15 @@ type Move =
   | remove_stand_in_early
 
 // A sample's desired treatment, and the rows that match it, from the top.
-type Watched { wanted: Action, rows: List<Size> }
+type Watched { wanted: Action, rows: List<Size>, stake: Stake = Stake {} }
+
+// What a sample has to lose, as the list is now.
+type Stake {
+  lowest_row: Size = 0,        // the last row whose flip could change this
+  rows_above: Size = 0,        // how many of its rows would take it over if they went in
+  needed_row: Size? = none,    // the row that it can't do without
+  is_dependent: Bool = false,  // whether a leaving rule gives it its treatment
+}
 
 type Search {
   goal: read Goal,
@@ -33,6 +41,10 @@ type Search {
   changing_rows: List<Size>,
   is_live: List<Bool>,
   live_count: Size,
+  // For each row, how many samples would lose their desired treatment if it were flipped.
+  objections: List<Int>,
+  // For each row, how many of the samples that it matches get that treatment from a leaving rule.
+  dependents: List<Int>,
   // Lists are remembered by a hash of their rows. A collision could only hide an order.
   hash: u64 = 0,
   visited: Set<u64> = Set.of([0]),
@@ -67,7 +79,7 @@ fn Search.new(goal: Goal, rows: [Row]) -> Search {
     }
   }
 
-  Search {
+  var search = Search {
     goal,
     rows,
     watched,
@@ -76,7 +88,12 @@ fn Search.new(goal: Goal, rows: [Row]) -> Search {
     changing_rows: rows_where(rows, row => row.role is not :staying),
     is_live: rows.map(row => row.starts_live),
     live_count: rows.count(row => row.starts_live),
+    objections: List.filled(rows.size, 0),
+    dependents: List.filled(rows.size, 0),
   }
+
+  for at in 0..search.watched.size { search.recount(at) }
+  search
 }
 
 // The rows that match the sample. If that depends on how the firewall reads a rule in mapped form,
@@ -117,6 +134,55 @@ fn Search.flip(edit self, row: Size) {
   @live_count += if @is_live[row] { -1 } else { 1 }
   @is_live[row] = not @is_live[row]
   @hash = @hash_after(row)
+  affected = @watched_by_row[row].filter(at => row <= @watched[at].stake.lowest_row)
+  for at in affected { @recount(at) }
+}
+
+// Brings the rows' counts up to date with one sample's stake.
+fn Search.recount(edit self, at: Size) {
+  now = @stake_of(@watched[at])
+  was = replace(edit @watched[at].stake, now)
+  sample = @watched[at]
+
+  for row in sample.rows[min(was.rows_above, now.rows_above)..max(was.rows_above, now.rows_above)] {
+    if @action_of(row) != sample.wanted {
+      @objections[row] += (now.rows_above - was.rows_above).sign()
+    }
+  }
+
+  if was.needed_row is some(row) { @objections[row] -= 1 }
+  if now.needed_row is some(row) { @objections[row] += 1 }
+  if now.is_dependent != was.is_dependent {
+    for row in sample.rows {
+      @dependents[row] += if now.is_dependent { 1 } else { -1 }
+    }
+  }
+}
+
+// A sample that's meant to change also keeps its new treatment once it has it. If the run stopped
+// there, the next one would have to protect that sample, and might find no way to go on.
+fn Search.stake_of(self, sample: Watched) -> Stake {
+  rows_above = sample.rows.find_where(row => @is_live[row]) else sample.rows.size
+  deciding = sample.rows.get(rows_above)
+  fallback = if deciding is none {
+    none
+  } else {
+    sample.rows[rows_above + 1..].first_where(row => @is_live[row])
+  }
+
+  lowest_row = fallback else @rows.size
+  if @action_of(deciding) != sample.wanted { return Stake { lowest_row } }
+
+  Stake {
+    lowest_row,
+    rows_above,
+    needed_row: if @action_of(fallback) == sample.wanted { none } else { deciding },
+    is_dependent: deciding is some(row) and @rows[row].role is :leaving,
+  }
+}
+
+fn Search.action_of(self, deciding: Size?) -> Action {
+  if deciding is some(row) { @rows[row].rule.action } else { @goal.default }
 }
 
 fn Search.hash_after(self, row: Size) -> u64 { @hash ^ splitmix.mix(u64(row) + 1) }
@@ -130,7 +196,7 @@ fn Search.best_flip(self) -> Size? {
     move = @move_for(row) else continue
     rank = (Int(move), if @is_live[row] { -row } else { row })
     if best is some(to_beat) and to_beat < rank { continue }
-    if @visited.has(@hash_after(row)) or not @keeps_samples(row) { continue }
+    if @objections[row] > 0 or @visited.has(@hash_after(row)) { continue }
     best = rank
     best_row = row
   }
@@ -158,16 +224,7 @@ fn Search.move_for(self, row: Size) -> Move? {
 // A rule that can take a sample over from a leaving one may get its place back. This goes by the
 // list as it is, and not as the run found it, so that a rerun makes the same choices.
 fn Search.addition(self, row: Size) -> Move {
-  if @watched_by_row[row].any(at => @relies_on_leaving_rule(@watched[at])) {
-    :add_for_sample
-  } else {
-    :add_other
-  }
-}
-
-fn Search.relies_on_leaving_rule(self, sample: Watched) -> Bool {
-  deciding = sample.rows.first_where(row => @is_live[row]) else return false
-  @rows[deciding].role is :leaving and @rows[deciding].rule.action == sample.wanted
+  if @dependents[row] > 0 { :add_for_sample } else { :add_other }
 }
 
 fn Search.is_name_taken(self, row: Size) -> Bool {
@@ -176,17 +233,4 @@ fn Search.is_name_taken(self, row: Size) -> Bool {
 
 fn Search.has_live_stand_in(self, row: Size) -> Bool {
   layout.stand_in_of(@rows, row) is some(stand_in) and @is_live[stand_in]
-}
-
-// A sample that's meant to change also keeps its new treatment once it has it. If the run stopped
-// there, the next one would have to protect that sample, and might find no way to go on.
-fn Search.keeps_samples(self, flipped: Size) -> Bool {
-  @watched_by_row[flipped].all(at => {
-    @is_as_wanted(@watched[at], flipped) or not @is_as_wanted(@watched[at], none)
-  })
-}
-
-fn Search.is_as_wanted(self, sample: Watched, flipped: Size?) -> Bool {
-  deciding = sample.rows.first_where(row => @is_live[row] != (row == flipped))
-  sample.wanted == if deciding is some(row) { @rows[row].rule.action } else { @goal.default }
 }
