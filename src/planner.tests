@@ -207,6 +207,16 @@ test "a rerun can finish, though it has more samples to protect than the run tha
   }
 }
 
+// Each rule decides one sample, against the rule below it. The free places can be filled with
+// stand-ins in billions of ways, and the search can go from one to the next with no dead end.
+test "a search that keeps trading one stand-in for another comes to an end" {
+  original =
+    List.filled_by(120, n => rule("r{n} {Action.all[1 - n % 2].name} tcp any any 1-{n + 1}"))
+  desired = original.map(one => Rule { ..one, protocol: :any })
+  samples = List.filled_by(120, n => to_port(n + 1))
+  _ = plan(Goal { original, desired, samples, default: :allow, max_rules: 150 }, original)
+}
+
 type Spare = Size where it <= 2
 
 test "with little room, a plan keeps the samples and the limit, and can be finished later" (
