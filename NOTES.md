@@ -74,7 +74,7 @@
 - A file with more rules than the limit is refused with no search, unless the firewall is over its
   limit too and no rule has to go in.
 - A rule that needn't move is never taken out to make room. The search for an order gives up after
-  20,000 dead ends.
+  20,000 dead ends, or once its order has put in and taken out as many temporary rules for nothing.
 - Temporary rules are named reorder-tmp-N, with a number that neither list uses. A later run reuses
   or removes any that were left. One that's a copy of several rules stands for whichever leaves the
   plan needing the least room, and then the fewest steps.

@@ -232,6 +232,6 @@ Only tested:
 - With `--base`, that a run goes on from a list that's further along the plan, and stops at one
   that's earlier.
 - Size. A plan to reverse 5,000 rules with 5,000 samples takes about 4 s, or 18 s with only one
-  place free. The search slows as more rules match each sample: in a full firewall, 1,000 rules
-  that all match 1,000 samples take about 6 s. With `--base`, finding a list's place among 20,000
-  steps takes a second or so.
+  place free. Planning slows as more rules match each sample: in a full firewall, 1,000 rules that
+  overlap heavily take 1 to 6 s with 1,000 samples, and twice as many of both take 8 times as long.
+  With `--base`, finding a list's place among 20,000 steps takes a second or so.

@@ -214,7 +214,8 @@ test "a search that keeps trading one stand-in for another comes to an end" {
     List.filled_by(120, n => rule("r{n} {Action.all[1 - n % 2].name} tcp any any 1-{n + 1}"))
   desired = original.map(one => Rule { ..one, protocol: :any })
   samples = List.filled_by(120, n => to_port(n + 1))
-  _ = plan(Goal { original, desired, samples, default: :allow, max_rules: 150 }, original)
+  found = plan(Goal { original, desired, samples, default: :allow, max_rules: 150 }, original)
+  expect found is none or found?.steps.size == 4 * 120
 }
 
 type Spare = Size where it <= 2

@@ -58,6 +58,10 @@ pub fn find_order(goal: Goal, rows: [Row]) -> List<Size>? {
       search.flip(row)
       search.visited.add(search.hash)
       flips.push(row)
+
+      // No row needs more than two flips. The rest are stand-ins that went in and out again for
+      // nothing, and each of those was a dead end too.
+      if flips.size > 2 * (rows.size + max_dead_ends) { return none }
     } else {
       dead_ends += 1
       if dead_ends > max_dead_ends { return none }
