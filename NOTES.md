@@ -60,7 +60,8 @@
   a minute in all.
 - After a step, the run rereads until the step shows or the settle time is up, and then has 6 more
   tries to read the list. After a 4xx it has just those 6. It waits out each Retry-After between
-  them, however long, and stops at once if the last try fails. `--time-limit` cuts all this short.
+  them, however long, and stops at once if the last try fails. `--time-limit` cuts all this short,
+  except as rule 15 says.
 - Only a 4xx shows that a step that was sent wasn't taken. A 5xx, even with Retry-After, a redirect,
   a 408 or a 499 counts as a lost reply, and the settle time starts after any Retry-After.
 - A step that the firewall accepted is never sent again. If it doesn't show in time, the run stops,
@@ -97,8 +98,8 @@
 - A step's own rule is left out of the differences by its name, even if someone else edited or moved
   it. If that leaves no difference to print, the error names the rule.
 - A list that's off the plan is exit 5 or 4 even if its differences can't be printed.
-- A step whose call is cut off by `--time-limit` counts as a lost reply, so that's exit 4 even for
-  the first step, unless the call never left.
+- A step whose call is cut off by `--time-limit` counts as a lost reply, so a run that stops there
+  exits with 4 even for the first step, unless the call never left.
 - Only a Retry-After stops a run before its time is up. The run's own pauses last until then.
 - The steps to go include one whose reply was lost. They leave out one that was accepted, unless the
   list has been read since then. So a run may exit with 4 and "0 steps to go".

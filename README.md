@@ -228,7 +228,9 @@ Only tested:
 - That a run with `--time-limit` still waits for a step that may have been taken, even past the
   limit if that step had no strong ETag, and for the rest of a call that was cut off.
 - That another run finishes one that stopped, with `--base` or without, and needs no more room.
-- That an export reads back as the same list, and which differences are printed.
+- That a Retry-After date asks for the same wait on any local clock.
+- That an export reads back as the same list, which differences are printed, and which sample an
+  error names.
 - With `--base`, that a run goes on from a list that's further along the plan, and stops at one
   that's earlier.
 - Size. A plan to reverse 5,000 rules with 5,000 samples takes about 4 s, or 18 s with only one
