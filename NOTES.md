@@ -110,4 +110,4 @@
 - The limit also ends a wait for a file that's a pipe, or for a reader of the output. It doesn't cut
   short the differences, or the output of a run whose first list matches the file.
 - While it waits past the limit for a step with no ETag, the run rereads as usual. If a reread's
-  Retry-After outlasts the settle time and a second, it waits out the settle time with no more reads.
+  Retry-After outlasts the settle time and a second, it waits out the settle time without reading.

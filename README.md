@@ -67,10 +67,10 @@ out until the next run. And a step that was sent in time may still land afterwar
 before the window closes.
 
 **With `--allow-no-etag`, a run can outlast its limit.** If the step that it has just sent had no
-strong ETag and may still land, it waits until that step shows or the settle time is up, and sends no
-other. Otherwise the next run could send the step again, and remove the wrong rule. The settle time
-starts after the step's Retry-After, however long. If the limit cut the call off, it starts when the
-call would have timed out, 10 s after it began. One last read may then take a second more.
+strong ETag and may still land, it waits until that step shows or the settle time is up, and sends
+no other. Otherwise the next run could send the step again, and remove the wrong rule. The settle
+time starts after the step's Retry-After, however long. If the limit cut the call off, it starts
+when the call would have timed out, 10 s after it began. One last read may then take a second more.
 
 The run says how long it will wait, except when the firewall has accepted the plan's last step and
 is slow to show it.
