@@ -1,13 +1,5 @@
 # Notes
 
-## Open questions about the spec
-- Should a run say that it's waiting past its limit for its last step? It may yet finish, and rule
-  14 then allows no extra line, so it doesn't. After a lost reply, the usual line says how long the
-  wait is. But if the firewall accepted that step and is slow to show it, nothing does.
-- Should `--time-limit` cut off the call of a step with no ETag at all? The run then waits as if the
-  call had timed out, as the ticket says. But a Retry-After in the reply that it missed could have
-  asked for longer, and rule 15 can't cover that.
-
 ## Rules that must always hold
 1. A sample that the old and new lists treat alike gets that treatment at every step.
 2. When the command says that it's done, the firewall's list matches the file exactly, in order.
@@ -15,8 +7,8 @@
 4. A lost reply never makes a change happen twice, or at a position that has shifted. With
    `--allow-no-etag`, this and rules 1 and 7 are subject to the risks that README.md gives.
 5. Every step that's sent to the firewall is printed.
-6. A run that stops partway can be finished by running it again. With `--base`, that's by the same
-   command, if nothing else has changed.
+6. A run that stops partway can be finished by running it again, within the limits that README.md
+   gives. With `--base`, that's by the same command, if nothing else has changed.
 7. Unless the warning about room has been printed, no step takes the file's treatment away from any
    connection, sampled or not.
 8. "Nothing was changed" is only said if no step could have been taken, and no list that was read
@@ -30,7 +22,8 @@
 13. With `--time-limit`, no step is sent after the time is up.
 14. A run that the limit doesn't stop takes the same steps, and prints the same lines, as it would
     without the option.
-15. `--time-limit` never shortens the wait for a step with no ETag that may still land.
+15. `--time-limit` never shortens the wait for a step with no ETag that may still land, except by
+    cutting off its call and so missing a Retry-After.
 16. The wait that a reply asks for doesn't depend on the local clock, if the reply has a Date.
 
 ## Other rules
@@ -56,8 +49,8 @@
   None is needed to find that the list matches the file, or that there's no safe plan.
 - A step is tried up to 10 times after a lost reply, a 5xx, a 408, a 409, a 412 or a 429, and is
   printed each time. Any other refusal stops the run.
-- The first read is tried 6 times, but the run stops at once if Retry-After asks for more than about
-  a minute in all.
+- The first read is tried up to 6 times, for the failures that README.md allows, but the run stops
+  at once if Retry-After asks for more than about a minute in all.
 - After a step, the run rereads until the step shows or the settle time is up, and then has 6 more
   tries to read the list. After a 4xx it has just those 6. It waits out each Retry-After between
   them, however long, and stops at once if the last try fails. `--time-limit` cuts all this short,
@@ -73,7 +66,7 @@
   its first, even if someone else made the change.
 - A sample that's meant to change does so once in a plan, and never changes back.
 - A file with more rules than the limit is refused with no search, unless the firewall is over its
-  limit too and no rule has to go in.
+  limit too and no rule has to go in. A rule that a temporary one stands for has to go in.
 - A rule that needn't move is never taken out to make room. The search for an order gives up after
   20,000 dead ends, or once its order has put in and taken out as many temporary rules for nothing.
 - Temporary rules are named reorder-tmp-N, with a number that neither list uses. A later run reuses
@@ -103,11 +96,12 @@
 - Only a Retry-After stops a run before its time is up. The run's own pauses last until then.
 - The steps to go include one whose reply was lost. They leave out one that was accepted, unless the
   list has been read since then. So a run may exit with 4 and "0 steps to go".
-- A run that the limit stops exits with 0 if the last list that it could read matches the file, even
-  if it was still waiting for its step to show. If that step had no ETag, and so might have landed
-  since, the list has to match in a read made after the settle time, which gets a second.
+- A run that the limit stops exits with 0 if the last list that it could read matches the file and
+  has the same default action, even if it was still waiting for its step to show. If that step had
+  no ETag, the list has to match in a read made after the settle time, which gets a second.
 - A dry run with steps to show exits with 3 if its time is up before it has printed them.
-- The limit also ends a wait for a file that's a pipe, or for a reader of the output. It doesn't cut
-  short the differences, or the output of a run whose first list matches the file.
+- The limit also ends a wait for a file that's a pipe, or for a reader of standard output. It
+  doesn't cut short an error, the differences, or the output of a run whose first list matches the
+  file.
 - While it waits past the limit for a step with no ETag, the run rereads as usual. If a reread's
   Retry-After outlasts the settle time and a second, it waits out the settle time without reading.

@@ -34,7 +34,7 @@ reply's Date, or by the local clock if it has no valid one. One that comes to no
 | 1 | No safe plan was found. Nothing was changed. |
 | 2 | A file, an option or a setting is wrong. Nothing was changed. |
 | 3 | The firewall couldn't be read or reached, or sent no strong ETag, or turned the first step away with a 4xx, or the output couldn't be written, or `--time-limit` stopped the run. Nothing was changed. |
-| 4 | It stopped partway, and may have left temporary rules. Run it again to finish, unless the error asks for a fresh export or warns that this would undo someone's edit. |
+| 4 | It stopped partway, and may have left temporary rules. Run it again to finish, unless the error asks for a fresh export or warns that this would undo someone's edit. "Known limits" has two more exceptions. |
 | 5 | With `--base`, the list isn't on the plan. Nothing was changed. |
 
 **A step is only sent if its list came with a strong ETag,** since nothing else can stop a position
@@ -53,13 +53,14 @@ the next.
 ## Stopping when the maintenance window closes
 `--time-limit TIME`, such as `--time-limit 30m`, counts from when the command starts. Without it,
 there's no limit. When the time is up, the run sends no more steps, and stops within about a second,
-even if it's waiting on the firewall. Planning isn't interrupted. If the firewall asks for a wait
-that would end after the time is up, the run stops at once:
+even if it's waiting on the firewall. Planning isn't interrupted, and nor is a write to a blocked
+standard error. If the firewall asks for a wait that would end after the time is up, the run stops
+at once:
 
     reorder: the firewall asked for a wait of 3600s, which would end after the --time-limit, with 2 steps to go. The list may be partly changed. Run the command again to finish.
 
-It exits with 3 if nothing has changed, and with 4 if something has or a step may still land. A run
-that finds the list matching the file exits with 0 however late, and exits 1 and 5 are as usual.
+It exits with 3 if nothing has changed, and with 4 if something has or a step may still land. Being
+late doesn't keep a run that has finished from exiting with 0, and exits 1 and 5 are as usual.
 The option works with `--base`, with `--allow-no-etag` and in a dry run, but not with `--export`.
 
 **A stopped run undoes nothing.** It may leave temporary rules or, when room is short, leave a rule
@@ -72,8 +73,7 @@ no other. Otherwise the next run could send the step again, and remove the wrong
 time starts after the step's Retry-After, however long. If the limit cut the call off, it starts
 when the call would have timed out, 10 s after it began. One last read may then take a second more.
 
-The run says how long it will wait, except when the firewall has accepted the plan's last step and
-is slow to show it.
+The run says how long it will wait, except as "Known limits" says.
 
 ## Tying a change to the list that it was written for
 A plain run makes the list match the file, and so undoes whatever a colleague has done since the
@@ -169,6 +169,25 @@ even if some rules differ only by name. That can't be promised in two cases, unl
 - The run that stopped was short of room. The rerun then searches afresh, and may take a temporary
   rule for a copy of another rule that's alike. So it may choose another order, or find none.
 - The lists have over about 500 differences, when the rerun may move more rules than need be.
+
+## Known limits
+- `--time-limit` doesn't end a run whose standard error is blocked too, as in a paused terminal. The
+  run sends no more steps, but doesn't exit until its error has been read.
+- If the firewall accepts the plan's last step and is slow to show it, the run may wait in silence.
+  With no strong ETag, it does so even past `--time-limit`.
+- `--time-limit` may cut off a step's call, and so miss a Retry-After that asked for longer than the
+  run then waits.
+- The first read isn't tried again if its body breaks off, or for a status other than 408, 429, 500,
+  502, 503 or 504.
+- A list can't be read if it takes over 10 s to arrive, or if its end is only marked by an https
+  connection closing without a TLS close alert.
+- A run can read a list that matches the file and still exit with 4, if that list is someone else's
+  tenth edit or has a changed default action.
+- A firewall that's over its size limit, and holds a temporary rule, may get exit 1 where one
+  removal would do.
+- "Run the command again" is also printed when a missing ETag stops a run, though the next run needs
+  a strong ETag or `--allow-no-etag`. And it's printed when `--time-limit` stops a run that has read
+  a colleague's edit. A plain rerun undoes that edit.
 
 ## What's proved, and what's only tested
 The proofs are about the lists that the command reads and the calls that it makes. They don't show
