@@ -41,9 +41,8 @@ shared type FakeFirewall {
   refused_name: Text? = none,
   writes: Int = 0,
   last_write_at: Moment = Moment.epoch(),
-  rewrites: Int = 0,  // the times that someone else has replaced the list
-  reads_to_fail: Int = 0,
-  default: Text = "deny",
+  outside_edits: Int = 0,
+  default: Action = :deny,
   etags: Etags = :absent,
   reads: Int = 0,
   // Reads that come with another kind of ETag, by their number from 0.
@@ -64,15 +63,15 @@ type Write = insert(position: Int, body: Text) | remove(position: Int)
 
 type Etags = absent | weak | lowercase_weak | blank | star | strong
 
+// Someone else replaces the rules, puts one on top, changes the default, or does several of those.
+data Edit { rules: List<Rule>? = none, on_top: Rule? = none, default: Action? = none }
+
 type Mishap =
   | lose_reply
-  | then_default_allow
-  | outside_edit_first(Rule)   // someone else puts this rule first, just before the write
   | answer_only(FakeResponse)  // without making the change
-  | then_outside_edit(Rule)    // someone else then puts this rule first
   | answer_then_land(FakeResponse, delay: Duration)
-  | rewrite_first(List<Rule>)  // someone else replaces the list, just before the write
-  | then_rewrite(List<Rule>)
+  | edit_before(Edit)
+  | edit_after(Edit)
 
 FakeFirewall is Peers {
   fn respond(edit self, request: PeerRequest) -> FakeResponse {
@@ -100,9 +99,7 @@ fn FakeFirewall.answer(edit self, request: PeerRequest) -> FakeResponse {
     number = @reads
     @reads += 1
     if @read_errors.get(number) is some(answer) { return answer }
-    if @reads_to_fail == 0 { return @listing(@odd_etags.get(number) else @etags) }
-    @reads_to_fail -= 1
-    return FakeResponse { status: 500 }
+    return @listing(@odd_etags.get(number) else @etags)
   }
 
   mishap = @mishaps.swap_remove(@writes)
@@ -110,8 +107,7 @@ fn FakeFirewall.answer(edit self, request: PeerRequest) -> FakeResponse {
   @last_write_at = Clock.now()
   if request.header("if-match") is none { @unguarded_writes += 1 }
   if mishap is some(:answer_only(answer)) { return answer }
-  if mishap is some(:outside_edit_first(added)) { @rules.insert(0, added) }
-  if mishap is some(:rewrite_first(rules)) { @rewrite(rules) }
+  if mishap is some(:edit_before(outside)) { @make_edit(outside) }
   if request.header("if-match") is some(etag) and (@etags != :strong or etag != @etag()) {
     return FakeResponse { status: 412 }
   }
@@ -123,9 +119,7 @@ fn FakeFirewall.answer(edit self, request: PeerRequest) -> FakeResponse {
   }
 
   response = @apply(write_of(request))
-  if mishap is some(:then_default_allow) { @default = "allow" }
-  if mishap is some(:then_outside_edit(added)) { @rules.insert(0, added) }
-  if mishap is some(:then_rewrite(rules)) { @rewrite(rules) }
+  if mishap is some(:edit_after(outside)) { @make_edit(outside) }
   if mishap is some(:lose_reply) { FakeResponse { status: 0 } } else { response }
 }
 
@@ -151,12 +145,14 @@ fn FakeFirewall.land_late_write(edit self) {
   }
 }
 
-fn FakeFirewall.rewrite(edit self, rules: [Rule]) {
-  @rules = rules
-  @rewrites += 1
+fn FakeFirewall.make_edit(edit self, outside: Edit) {
+  if outside.rules is some(rules) { @rules = rules }
+  if outside.on_top is some(added) { @rules.insert(0, added) }
+  if outside.default is some(action) { @default = action }
+  @outside_edits += 1
 }
 
-fn FakeFirewall.etag(self) -> Text { "\"{@changes.size}-{@rules.size}-{@rewrites}\"" }
+fn FakeFirewall.etag(self) -> Text { "\"{@changes.size}-{@rules.size}-{@outside_edits}\"" }
 
 fn FakeFirewall.listing(self, etags: Etags) -> FakeResponse {
   limit = if @max_rules is some(n) { ",\"max_rules\":{n}" } else { "" }
@@ -169,7 +165,7 @@ fn FakeFirewall.listing(self, etags: Etags) -> FakeResponse {
       :star => [("etag", "*")]
       :strong => [("etag", @etag())]
     },
-    body: "\{\"default\":\"{@default}\",\"rules\":{json.encode(@rules)}{limit}\}",
+    body: "\{\"default\":\"{@default.name}\",\"rules\":{json.encode(@rules)}{limit}\}",
   }
 }
 
@@ -280,7 +276,7 @@ test "a field that isn't known, or no time to settle, is refused" {
 test "a read is tried six times" {
   with_firewall(() => {
     (failures, exit_code) = each((5, 0), (6, 3))
-    Peers.reads_to_fail = failures
+    for number in 0..failures { Peers.read_errors[number] = FakeResponse { status: 500 } }
     expect reorder().exit_code == exit_code
   })
 }
@@ -556,7 +552,7 @@ test "a plan that can't be printed is a failure, even in a dry run" {
 
 test "when someone else's rule shifts the positions, it replans" {
   with_firewall(() => {
-    Peers.mishaps[each(0..6)] = :then_outside_edit(rule("ntp allow udp any any 123"))
+    Peers.mishaps[each(0..6)] = :edit_after(Edit { on_top: rule("ntp allow udp any any 123") })
     run = reorder()
     expect run.exit_code == 0 and run.stdout.contains("Someone else changed the list.")
     expect Peers.rules == new_rules() and Peers.changes.size == 7
@@ -566,7 +562,7 @@ test "when someone else's rule shifts the positions, it replans" {
 test "if someone else's rule uses up the room, it warns before it goes on" {
   with_firewall(() => {
     Peers.max_rules = 6
-    Peers.mishaps[0] = :then_outside_edit(rule("ntp allow udp any any 123"))
+    Peers.mishaps[0] = :edit_after(Edit { on_top: rule("ntp allow udp any any 123") })
     run = reorder()
     (before, after) = run.stdout.cut_text("only the samples are protected on the way.\n")
     expect before.count("\ninsert ") == 1 and before.count("\nremove ") == 0 and after is not none
@@ -576,7 +572,7 @@ test "if someone else's rule uses up the room, it warns before it goes on" {
 
 test "when someone else changes a protected sample's treatment, it stops" {
   with_firewall(() => {
-    Peers.mishaps[1] = :then_outside_edit(rule("emergency deny any any any any"))
+    Peers.mishaps[1] = :edit_after(Edit { on_top: rule("emergency deny any any any any") })
     run = reorder()
     expect run.exit_code == 4 and run.stderr.contains("someone else changed the list")
     expect Peers.writes == 2
@@ -616,7 +612,7 @@ test "a new plan's first step has ten tries of its own" {
       Peers.mishaps[write] = :answer_only(FakeResponse { status: 429 })
     }
 
-    Peers.mishaps[before] = :then_outside_edit(rule("ntp allow udp any any 123"))
+    Peers.mishaps[before] = :edit_after(Edit { on_top: rule("ntp allow udp any any 123") })
     expect reorder().exit_code == if after < 10 { 0 } else { 4 }
     expect Peers.writes == before + after + Peers.changes.size
   })
@@ -625,7 +621,7 @@ test "a new plan's first step has ten tries of its own" {
 test "it doesn't fight another editor forever" {
   with_firewall(() => {
     for n in 0..20 {
-      Peers.mishaps[n] = :then_outside_edit(rule("n{n} allow udp any any 123"))
+      Peers.mishaps[n] = :edit_after(Edit { on_top: rule("n{n} allow udp any any 123") })
     }
 
     run = reorder()
@@ -635,7 +631,7 @@ test "it doesn't fight another editor forever" {
 
 test "when someone else changes the default action, it stops" {
   with_firewall(() => {
-    Peers.mishaps[1] = :then_default_allow
+    Peers.mishaps[1] = :edit_after(Edit { default: :allow })
     run = reorder()
     expect run.exit_code == 4 and run.stderr.contains("default action") and Peers.writes == 2
   })
@@ -644,7 +640,7 @@ test "when someone else changes the default action, it stops" {
 test "with ETags, an edit just before a step can't make it hit the wrong rule" {
   with_firewall(() => {
     Peers.etags = :strong
-    Peers.mishaps[each(0..6)] = :outside_edit_first(rule("ntp allow udp any any 123"))
+    Peers.mishaps[each(0..6)] = :edit_before(Edit { on_top: rule("ntp allow udp any any 123") })
     expect reorder().exit_code == 0 and Peers.rules == new_rules() and Peers.changes.size == 7
   })
 }
@@ -653,9 +649,10 @@ test "once it has read a different list, it never says that nothing was changed"
   with_firewall(() => {
     Peers.etags = :strong
     Peers.mishaps[0] = each(
-      :outside_edit_first(Rule { ..web(), name: "reorder-tmp-1" }),  // Another run took this step.
-      :outside_edit_first(rule("ntp allow udp any any 123")),
-      :outside_edit_first(rule("emergency deny any any any any")),
+      // Another run took this step.
+      :edit_before(Edit { on_top: Rule { ..web(), name: "reorder-tmp-1" } }),
+      :edit_before(Edit { on_top: rule("ntp allow udp any any 123") }),
+      :edit_before(Edit { on_top: rule("emergency deny any any any any") }),
       :answer_then_land(retry_after(1, status: 429), 0s),
     )
     Peers.mishaps[1] = :answer_only(FakeResponse { status: 403 })
@@ -706,7 +703,7 @@ test "with no strong ETag, an edit just before a step or a late removal can't ta
     Peers.etags = each(:absent, :weak)
     if each(true, false) {
       Peers.rules.swap(0, 1)
-      Peers.mishaps[0] = :outside_edit_first(dns())
+      Peers.mishaps[0] = :edit_before(Edit { on_top: dns() })
     } else {
       Peers.mishaps[0] = :answer_then_land(FakeResponse { status: 504 }, 90s)
     }
@@ -1087,7 +1084,7 @@ test "an export prints nothing if the list can't be read or understood" {
 test "an export's read is tried six times" {
   with_firewall(() => {
     (failures, exit_code) = each((5, 0), (6, 3))
-    Peers.reads_to_fail = failures
+    for number in 0..failures { Peers.read_errors[number] = FakeResponse { status: 500 } }
     run = run_command("--export")
     expect run.exit_code == exit_code and run.stdout.is_empty() == (exit_code == 3)
   })
@@ -1316,7 +1313,7 @@ fn differences_in(run: CommandResult) -> List<Text> {
 
 test "a colleague's rule stops the run, and a fresh export lets another keep it" {
   with_base(() => {
-    Peers.mishaps[1] = :outside_edit_first(incident())
+    Peers.mishaps[1] = :edit_before(Edit { on_top: incident() })
     run = reorder_from_base()
     expect run.exit_code == 4 and run.stderr == left_plan_text()
     expect run.stdout.ends_with(incident_line) and differences_in(run) == [incident_line]
@@ -1337,9 +1334,9 @@ test "whether or not the step was taken, only the colleague's rule is printed, a
     step = each(0..4)
     is_taken = each(false, true)
     Peers.mishaps[step] = if is_taken {
-      :then_outside_edit(incident())
+      :edit_after(Edit { on_top: incident() })
     } else {
-      :outside_edit_first(incident())
+      :edit_before(Edit { on_top: incident() })
     }
 
     run = reorder_from_base()
@@ -1351,7 +1348,7 @@ test "whether or not the step was taken, only the colleague's rule is printed, a
 
 test "a rule that a colleague revokes isn't put back" {
   with_base(() => {
-    Peers.mishaps[1] = :then_rewrite([web_copy(), open_ssh()])
+    Peers.mishaps[1] = :edit_after(Edit { rules: [web_copy(), open_ssh()] })
     run = reorder_from_base()
     expect run.exit_code == 4 and Peers.rules == [web_copy(), open_ssh()]
     expect differences_in(run) == ["Removed ftp: allow tcp from any to any port 21\n"]
@@ -1360,8 +1357,10 @@ test "a rule that a colleague revokes isn't put back" {
 
 test "if only the step's own rule differs, the error names it" {
   with_base(() => {
-    Peers.mishaps[1] =
-      :rewrite_first([web_copy(), ftp(), open_ssh(), rule("web allow tcp any any 8443")])
+    Peers.mishaps[1] = :edit_before(Edit {
+      rules: [web_copy(), ftp(), open_ssh(), rule("web allow tcp any any 8443")],
+    })
+
     run = reorder_from_base()
     expect run.exit_code == 4 and run.stderr == left_plan_text("rule web")
     expect differences_in(run).is_empty() and Peers.writes == 2
@@ -1372,7 +1371,7 @@ test "it goes on from the list before the step or any later one, and stops at an
   with_base(() => {
     step = each(0..4)
     found = each(0..=4)
-    Peers.mishaps[step] = :rewrite_first(lists_on_plan()[found])
+    Peers.mishaps[step] = :edit_before(Edit { rules: lists_on_plan()[found] })
     run = reorder_from_base()
     if found < step {
       expect run.exit_code == 4 and run.stderr.contains("fresh export")
@@ -1387,7 +1386,7 @@ test "after an accepted step, it goes on from any later list, even one without t
   with_base(() => {
     step = each(0..4)
     found = each(0..=4)
-    Peers.mishaps[step] = :then_rewrite(lists_on_plan()[found])
+    Peers.mishaps[step] = :edit_after(Edit { rules: lists_on_plan()[found] })
     run = reorder_from_base()
     if found > step {
       expect run.exit_code == 0 and Peers.changes == move_changes[..=step] + move_changes[found..]
@@ -1400,7 +1399,7 @@ test "after an accepted step, it goes on from any later list, even one without t
 
 test "a change of the default action stops a run that has a base too" {
   with_base(() => {
-    Peers.mishaps[1] = :then_default_allow
+    Peers.mishaps[1] = :edit_after(Edit { default: :allow })
     run = reorder_from_base()
     expect run.exit_code == 4 and run.stderr.contains("default action") and Peers.writes == 2
   })
@@ -1412,7 +1411,7 @@ test "someone who keeps taking the plan's steps doesn't end the run" {
     base = lists_on_plan()[0]
     write_file("rules.json", json.encode(base + added))
     for write in 0..12 {
-      Peers.mishaps[write] = :rewrite_first(base + added[..2 * write + 2])
+      Peers.mishaps[write] = :edit_before(Edit { rules: base + added[..2 * write + 2] })
     }
 
     run = reorder_from_base()
@@ -1487,7 +1486,7 @@ test "for any two lists, runs that keep stopping take just the steps of one run 
     plain = reorder()
     planned = Peers.changes
 
-    Peers.rewrite(base)
+    Peers.make_edit(Edit { rules: base })
     Peers.changes = []
     expect reorder_from_base("--dry-run") == reorder("--dry-run")
     for _ in 1..planned.size {
@@ -1525,7 +1524,7 @@ test "the time limit is a time of more than 0s, and is judged before FIREWALL_UR
 test "a wait that fits in the time limit changes nothing that the run does or prints" {
   with_base(() => {
     runs = ["", "--time-limit 10s"].map(option => {
-      Peers.rewrite(lists_on_plan()[0])
+      Peers.make_edit(Edit { rules: lists_on_plan()[0] })
       Peers.mishaps[Peers.writes + 1] = :answer_only(retry_after(1, status: 429))
       reorder(option)
     })
@@ -1749,7 +1748,7 @@ test "with no ETag, the run outlasts its limit just until the step can't land, a
 test "if someone else finishes the job while a step is waited for, the time limit gives exit 0" {
   with_base(() => {
     Peers.etags = each(:strong, :absent)
-    Peers.mishaps[0] = :then_rewrite(lists_on_plan()[4])
+    Peers.mishaps[0] = :edit_after(Edit { rules: lists_on_plan()[4] })
     run = reorder("--time-limit 2s {each("", "--base base.json")}")
     expect run.exit_code == 0 and run.stdout.ends_with(done_text) and Peers.writes == 1
   })
@@ -1757,12 +1756,16 @@ test "if someone else finishes the job while a step is waited for, the time limi
 
 test "a list that matched gives exit 0 though later reads fail, but not once it has changed" {
   with_base(() => {
-    Peers.mishaps[0] = :then_rewrite(lists_on_plan()[4])
+    Peers.mishaps[0] = :edit_after(Edit { rules: lists_on_plan()[4] })
     process = start_command(command("--time-limit 10s"))
     wait(1s)
     is_changed = each(false, true)
     if is_changed {
-      if each(true, false) { Peers.rules.push(incident()) } else { Peers.default = "allow" }
+      if each(true, false) {
+        Peers.rules.push(incident())
+      } else {
+        Peers.make_edit(Edit { default: :allow })
+      }
     } else {
       Peers.read_errors[Peers.reads] = retry_after(3600, status: 429)
     }
@@ -1777,7 +1780,7 @@ test "a list that matched isn't trusted if a step with no ETag may have landed o
     Peers.mishaps[0] = :answer_only(FakeResponse { status: 504 })
     process = start_command(command("--time-limit 2s"))
     wait(1s)
-    Peers.rewrite(lists_on_plan()[4])
+    Peers.make_edit(Edit { rules: lists_on_plan()[4] })
     wait(5s)
     Peers.read_errors[Peers.reads] = retry_after(3600, status: 429)
     expect process.wait_for_exit(1m) == 4
@@ -1806,7 +1809,7 @@ test "whatever the replies and the limit, no step is late, and only being stoppe
     Peers.land_late_write()
     all_changes = Peers.changes
 
-    Peers.rewrite(lists_on_plan()[0])
+    Peers.make_edit(Edit { rules: lists_on_plan()[0] })
     Peers.changes = []
     Peers.writes = 0
     arrange(fates)
@@ -1977,7 +1980,7 @@ const undo_text = "The list may be partly changed. "
 
 test "a colleague's block that stops the run is printed, and stays once it's put into RULES" {
   with_base(() => {
-    Peers.mishaps[1] = :outside_edit_first(admin_block())
+    Peers.mishaps[1] = :edit_before(Edit { on_top: admin_block() })
     run = reorder()
     expect run.exit_code == 4 and Peers.writes == 2
     expect run.stdout.ends_with("\nAdded incident: deny any from 203.0.113.7/32 to any\n")
@@ -1994,7 +1997,7 @@ test "a colleague's block that stops the run is printed, and stays once it's put
 
 test "a colleague's block of no sample is removed, and isn't printed as a difference" {
   with_base(() => {
-    Peers.mishaps[1] = :outside_edit_first(incident())
+    Peers.mishaps[1] = :edit_before(Edit { on_top: incident() })
     run = reorder()
     expect run.exit_code == 0 and run.stderr == "" and differences_in(run).is_empty()
     expect Peers.rules == lists_on_plan()[4]
@@ -2030,11 +2033,11 @@ test "whatever edit stops a run, it prints what a run with a base does, and advi
   with_base(() => {
     if is_full { Peers.max_rules = max(edited.size, 4) }
     runs = ["", "--base base.json"].map(option => {
-      Peers.rewrite(lists_on_plan()[0])
+      Peers.make_edit(Edit { rules: lists_on_plan()[0] })
       Peers.mishaps[Peers.writes + step] = if is_after_step {
-        :then_rewrite(edited)
+        :edit_after(Edit { rules: edited })
       } else {
-        :rewrite_first(edited)
+        :edit_before(Edit { rules: edited })
       }
 
       reorder(option)
@@ -2058,12 +2061,12 @@ test "the tenth edit is reported too, and so is one that comes with a new defaul
     Peers.etags = :absent
     last = each(9, 0)
     for n in 0..=last {
-      Peers.mishaps[n] = :then_outside_edit(rule("n{n} allow udp any any 123"))
+      Peers.mishaps[n] = :edit_after(Edit { on_top: rule("n{n} allow udp any any 123") })
     }
 
     process = start_command(command())
     wait(1s)
-    if last == 0 { Peers.default = "allow" }
+    if last == 0 { Peers.make_edit(Edit { default: :allow }) }
     expect process.wait_for_exit(1h) == 4 and process.stderr().ends_with(undo_text)
     expect process.stdout().ends_with("\nAdded n{last}: allow udp from any to any port 123\n")
   })
@@ -2123,7 +2126,7 @@ test "on any clock, a date is the same as its seconds, and no wait is the same a
         else => retry_after(max(seconds, 0), status)
       }
 
-      Peers.rewrite(lists_on_plan()[0])
+      Peers.make_edit(Edit { rules: lists_on_plan()[0] })
       Peers.mishaps = Map()
       Peers.read_errors = Map()
       if is_after_refusal {
