@@ -23,14 +23,23 @@ fn dns() -> Rule { rule("dns allow udp any any 53") }
 fn old_rules() -> List<Rule> { [block(), ssh(), web(), ftp()] }
 fn new_rules() -> List<Rule> { [web(), block(), ssh(), dns()] }
 
-fn samples() -> List<Sample> {
-  [
-    Sample { ..sample("tcp 203.0.113.7 10.0.0.5 443"), name: "customer" },
-    Sample { ..sample("tcp 203.0.113.7 10.0.0.9 22"), name: "admin" },
-    Sample { ..sample("tcp 192.0.2.1 10.0.0.9 22"), name: "intruder" },
-    Sample { ..sample("tcp 192.0.2.1 10.0.0.5 443"), name: "visitor" },
-  ]
+fn customer() -> Sample {
+  Sample { ..sample("tcp 203.0.113.7 10.0.0.5 443"), name: "customer" }
 }
+
+fn admin() -> Sample {
+  Sample { ..sample("tcp 203.0.113.7 10.0.0.9 22"), name: "admin" }
+}
+
+fn intruder() -> Sample {
+  Sample { ..sample("tcp 192.0.2.1 10.0.0.9 22"), name: "intruder" }
+}
+
+fn visitor() -> Sample {
+  Sample { ..sample("tcp 192.0.2.1 10.0.0.5 443"), name: "visitor" }
+}
+
+fn samples() -> List<Sample> { [customer(), admin(), intruder(), visitor()] }
 
 // ## The fake firewall
 
@@ -55,7 +64,7 @@ shared type FakeFirewall {
   quiet_until: Moment = Moment.epoch(),
   late_write: (Moment, Write, Text?)? = none,  // when it lands, and its If-Match
   // The samples that both lists treat alike, and how.
-  watched: List<Sample> = samples()[..3],
+  watched: List<Sample> = [customer(), admin(), intruder()],
   kept: List<Action> = [:allow, :allow, :deny],
 }
 
@@ -689,12 +698,11 @@ fn open_ssh() -> Rule { rule("ssh allow tcp any any 22") }
 fn open_web() -> Rule { rule("web allow tcp any any 443") }
 
 fn start_from_ftp_ssh_web(desired: [Rule]) {
-  admin = samples()[1]
-  Peers.rules = [ftp(), open_ssh(), open_web()]
-  Peers.watched = [admin]
+  Peers.rules = before_move()
+  Peers.watched = [admin()]
   Peers.kept = [:allow]
   write_file("rules.json", json.encode(desired))
-  write_file("samples.json", json.encode([admin]))
+  write_file("samples.json", json.encode([admin()]))
 }
 
 test "with no strong ETag, an edit just before a step or a late removal can't take out ssh" {
@@ -1110,14 +1118,18 @@ test "an export needs FIREWALL_URL" {
 fn incident() -> Rule { rule("incident deny any 198.51.100.9 any any") }
 fn web_copy() -> Rule { Rule { ..open_web(), name: "reorder-tmp-1" } }
 
-// The lists that web's move to the top goes through, from the base to the file's.
+fn before_move() -> List<Rule> { [ftp(), open_ssh(), open_web()] }
+fn halfway_through_move() -> List<Rule> { [web_copy(), ftp(), open_ssh()] }
+fn after_move() -> List<Rule> { [open_web(), ftp(), open_ssh()] }
+
+// The list after each number of steps.
 fn lists_on_plan() -> List<List<Rule>> {
   [
-    [ftp(), open_ssh(), open_web()],
+    before_move(),
     [web_copy(), ftp(), open_ssh(), open_web()],
-    [web_copy(), ftp(), open_ssh()],
+    halfway_through_move(),
     [open_web(), web_copy(), ftp(), open_ssh()],
-    [open_web(), ftp(), open_ssh()],
+    after_move(),
   ]
 }
 
@@ -1139,11 +1151,19 @@ const incident_line = "Added incident: deny any from 198.51.100.9/32 to any\n"
 const room_text = "The firewall is short of room, so only the samples are protected on the way.\n"
 const tied_command = "rules.json samples.json --base base.json"
 
-fn with_base(story: fn()) {
+// The change moves web to the top in four steps, and ETags are strong.
+fn with_move(story: fn()) {
   with_firewall(() => {
     Peers.etags = :strong
-    start_from_ftp_ssh_web(lists_on_plan()[4])
-    write_file("base.json", json.encode(Peers.rules))
+    start_from_ftp_ssh_web(after_move())
+    story()
+  })
+}
+
+// The same, with the list before the move in base.json.
+fn with_base(story: fn()) {
+  with_move(() => {
+    write_file("base.json", json.encode(before_move()))
     story()
   })
 }
@@ -1168,7 +1188,7 @@ test "the same command finishes a run that stopped, and swapping the files goes 
     expect Peers.changes == move_changes
 
     expect run_command("base.json samples.json --base rules.json").exit_code == 0
-    expect Peers.rules == [ftp(), open_ssh(), open_web()]
+    expect Peers.rules == before_move()
   })
 }
 
@@ -1241,11 +1261,11 @@ test "the samples that change are those that the base and the file treat differe
 test "with no safe plan, the base is exit 1, the file's list 0, and any other 5" {
   with_base(() => {
     Peers.max_rules = 3
-    write_file("samples.json", json.encode(samples()[..2]))
+    write_file("samples.json", json.encode([customer(), admin()]))
     expect reorder_from_base()
       == refusal(1, "no safe plan was found within the firewall's limit of 3 rules")
 
-    Peers.rules = lists_on_plan()[4]
+    Peers.rules = after_move()
     expect reorder_from_base() == CommandResult { stdout: "Planned 0 steps.\n" + done_text }
 
     Peers.rules = [ftp(), open_ssh()]
@@ -1256,7 +1276,7 @@ test "with no safe plan, the base is exit 1, the file's list 0, and any other 5"
 
 test "a run that goes on from partway, and takes no step, says that nothing was changed" {
   with_base(() => {
-    Peers.rules = lists_on_plan()[2]
+    Peers.rules = halfway_through_move()
     Peers.mishaps[0] = :answer_only(FakeResponse { status: 429 })
     Peers.mishaps[1] = :answer_only(FakeResponse { status: 403 })
     run = reorder_from_base()
@@ -1272,7 +1292,7 @@ test "an export with a mapped rule serves as the base" {
   with_base(() => {
     Peers.rules.push(rule("mapped deny any ::ffff:198.51.100.7 any any"))
     write_file("base.json", run_command("--export").stdout)
-    expect reorder_from_base().exit_code == 0 and Peers.rules == lists_on_plan()[4]
+    expect reorder_from_base().exit_code == 0 and Peers.rules == after_move()
   })
 }
 
@@ -1281,7 +1301,7 @@ test "the base is read like the rules file, before FIREWALL_URL is looked for" {
     legacy = [21, 23].map(port => rule("legacy allow tcp any any {port}"))
     mapped = [rule("block deny any ::ffff:203.0.113.7 any any"), open_ssh()]
     write_file("rules.json", json.encode([open_ssh()]))
-    write_file("samples.json", json.encode([samples()[1]]))
+    write_file("samples.json", json.encode([admin()]))
     expect run_command(tied_command) == refusal(2, `"base.json": no such file or folder`)
 
     (base, complaint) = each(
@@ -1323,7 +1343,7 @@ test "a colleague's rule stops the run, and a fresh export lets another keep it"
     exported = run_command("--export")
     expect exported.stderr.contains("reorder-tmp-1")
     write_file("base.json", exported.stdout)
-    write_file("rules.json", json.encode([incident()] + lists_on_plan()[4]))
+    write_file("rules.json", json.encode([incident()] + after_move()))
     expect reorder_from_base().exit_code == 0
     expect Peers.rules == [incident(), open_web(), ftp(), open_ssh()]
   })
@@ -1408,7 +1428,7 @@ test "a change of the default action stops a run that has a base too" {
 test "someone who keeps taking the plan's steps doesn't end the run" {
   with_base(() => {
     added = List.filled_by(24, number => rule("n{number} allow udp any any 123"))
-    base = lists_on_plan()[0]
+    base = before_move()
     write_file("rules.json", json.encode(base + added))
     for write in 0..12 {
       Peers.mishaps[write] = :edit_before(Edit { rules: base + added[..2 * write + 2] })
@@ -1428,7 +1448,7 @@ test "with a base, whatever fails, each step is taken once, and the same command
     (max_rules, changes) = each((4, move_changes), (3, ["remove 3 web", "insert 1 web"]))
     Peers.max_rules = max_rules
     first = simulate(() => reorder_from_base())
-    if first.exit_code == 0 { expect Peers.rules == lists_on_plan()[4] }
+    if first.exit_code == 0 { expect Peers.rules == after_move() }
     if first.stderr.contains("Nothing was changed") { expect Peers.changes.is_empty() }
     expect not first.stderr.contains("fresh export")
     expect reorder_from_base().exit_code == 0 and Peers.changes == changes
@@ -1452,7 +1472,7 @@ test "with a base, whatever the replies, the run prints and does what it would w
   with_base(() => {
     Peers.etags = :absent
     runs = ["", "--base base.json"].map(option => {
-      Peers.rules = lists_on_plan()[0]
+      Peers.rules = before_move()
       Peers.changes = []
       Peers.writes = 0
       arrange(fates)
@@ -1507,7 +1527,7 @@ const partway_text = "The list may be partly changed. Run the command again to f
 test "the time limit is a time of more than 0s, and is judged before FIREWALL_URL is looked for" {
   scenarios.run(main, autostart: false, () => {
     write_file("rules.json", json.encode([open_ssh()]))
-    write_file("samples.json", json.encode([samples()[1]]))
+    write_file("samples.json", json.encode([admin()]))
     write_file("base.json", "[]")
     (arguments, complaint) = each(
       ("{tied_command} --dry-run --time-limit 10m", "FIREWALL_URL"),
@@ -1522,15 +1542,15 @@ test "the time limit is a time of more than 0s, and is judged before FIREWALL_UR
 }
 
 test "a wait that fits in the time limit changes nothing that the run does or prints" {
-  with_base(() => {
+  with_move(() => {
     runs = ["", "--time-limit 10s"].map(option => {
-      Peers.make_edit(Edit { rules: lists_on_plan()[0] })
+      Peers.make_edit(Edit { rules: before_move() })
       Peers.mishaps[Peers.writes + 1] = :answer_only(retry_after(1, status: 429))
       reorder(option)
     })
 
     expect runs[0] == runs[1] and runs[1].exit_code == 0
-    expect runs[1].stdout.count(move_lines[1]) == 2 and Peers.rules == lists_on_plan()[4]
+    expect runs[1].stdout.count(move_lines[1]) == 2 and Peers.rules == after_move()
   })
 }
 
@@ -1573,7 +1593,7 @@ fn long_wait_text(seconds: Int) -> Text {
 }
 
 test "a first read that's never answered, or is still being tried, ends when the time is up" {
-  with_base(() => {
+  with_move(() => {
     (response, limit) = each<(scenarios.PeerResponse, Duration)>(
       (:stall, 2s),
       (:stall, 25s),
@@ -1588,7 +1608,7 @@ test "a first read that's never answered, or is still being tried, ends when the
 }
 
 test "the first read waits as it's asked to, until a wait would end after the time limit" {
-  with_base(() => {
+  with_move(() => {
     (seconds, reads) = each((4, 3), (11, 1), (3600, 1))
     status = each(429, 503)
     for number in 0..6 { Peers.read_errors[number] = retry_after(seconds, status) }
@@ -1599,7 +1619,7 @@ test "the first read waits as it's asked to, until a wait would end after the ti
 }
 
 test "a first read that gives up by itself doesn't blame the time limit" {
-  with_base(() => {
+  with_move(() => {
     (error, limit) = each(
       (FakeResponse { status: 401 }, 1s),
       (FakeResponse { status: 500 }, 4s),
@@ -1627,7 +1647,7 @@ test "a step's wait that won't fit stops the run at once, and the same command f
       stderr: stopped_partway(long_wait_text(3600), 2),
     }
 
-    expect Peers.rules == [web_copy(), ftp(), open_ssh()]
+    expect Peers.rules == halfway_through_move()
 
     wait(1h)
     expect reorder_from_base("--time-limit 10m")
@@ -1636,7 +1656,7 @@ test "a step's wait that won't fit stops the run at once, and the same command f
 }
 
 test "a first step that's always turned away is sent while its waits fit, and changes nothing" {
-  with_base(() => {
+  with_move(() => {
     Peers.etags = each(:strong, :absent)
     for write in 0..10 {
       Peers.mishaps[write] = :answer_only(retry_after(2, status: 429))
@@ -1649,7 +1669,7 @@ test "a first step that's always turned away is sent while its waits fit, and ch
 }
 
 test "the run's own pause isn't blamed on the firewall, and lasts until the time is up" {
-  with_base(() => {
+  with_move(() => {
     for write in 0..10 {
       Peers.mishaps[write] = :answer_only(FakeResponse { status: 412 })
     }
@@ -1660,7 +1680,7 @@ test "the run's own pause isn't blamed on the firewall, and lasts until the time
 }
 
 test "a first step that may still land is exit 4, and its ETag makes it safe to run again at once" {
-  with_base(() => {
+  with_move(() => {
     (response, time) = each(
       (FakeResponse { status: 504 }, 2s),
       (FakeResponse { status: 202 }, 2s),
@@ -1681,7 +1701,7 @@ test "a first step that may still land is exit 4, and its ETag makes it safe to 
 }
 
 test "a reread ends at the time limit too, and an accepted step isn't one to go" {
-  with_base(() => {
+  with_move(() => {
     step = each(0..4)
     (response, time, reason) = each(
       (retry_after(3600, status: 429), 0s, long_wait_text(3600)),
@@ -1696,7 +1716,7 @@ test "a reread ends at the time limit too, and an accepted step isn't one to go"
 }
 
 test "each try of the read after a refusal is judged by the time limit" {
-  with_base(() => {
+  with_move(() => {
     tries = each(1..=6)
     Peers.mishaps[0] = :answer_only(FakeResponse { status: 412 })
     for number in 1..tries { Peers.read_errors[number] = FakeResponse { status: 500 } }
@@ -1707,7 +1727,7 @@ test "each try of the read after a refusal is judged by the time limit" {
 }
 
 test "with no ETag, a removal that lands after the time is up can't make a rerun take out ssh" {
-  with_base(() => {
+  with_move(() => {
     start_from_ftp_ssh_web([open_ssh(), open_web()])
     Peers.etags = each(:absent, :weak)
     Peers.mishaps[0] = :answer_then_land(
@@ -1728,7 +1748,7 @@ test "with no ETag, a removal that lands after the time is up can't make a rerun
 }
 
 test "with no ETag, the run outlasts its limit just until the step can't land, and says how long" {
-  with_base(() => {
+  with_move(() => {
     Peers.etags = :absent
     (response, time, rereading) = each(
       (FakeResponse { status: 504 }, 20s, "for up to 20s"),
@@ -1748,15 +1768,15 @@ test "with no ETag, the run outlasts its limit just until the step can't land, a
 test "if someone else finishes the job while a step is waited for, the time limit gives exit 0" {
   with_base(() => {
     Peers.etags = each(:strong, :absent)
-    Peers.mishaps[0] = :edit_after(Edit { rules: lists_on_plan()[4] })
+    Peers.mishaps[0] = :edit_after(Edit { rules: after_move() })
     run = reorder("--time-limit 2s {each("", "--base base.json")}")
     expect run.exit_code == 0 and run.stdout.ends_with(done_text) and Peers.writes == 1
   })
 }
 
 test "a list that matched gives exit 0 though later reads fail, but not once it has changed" {
-  with_base(() => {
-    Peers.mishaps[0] = :edit_after(Edit { rules: lists_on_plan()[4] })
+  with_move(() => {
+    Peers.mishaps[0] = :edit_after(Edit { rules: after_move() })
     process = start_command(command("--time-limit 10s"))
     wait(1s)
     is_changed = each(false, true)
@@ -1775,12 +1795,12 @@ test "a list that matched gives exit 0 though later reads fail, but not once it 
 }
 
 test "a list that matched isn't trusted if a step with no ETag may have landed on it since" {
-  with_base(() => {
+  with_move(() => {
     Peers.etags = :absent
     Peers.mishaps[0] = :answer_only(FakeResponse { status: 504 })
     process = start_command(command("--time-limit 2s"))
     wait(1s)
-    Peers.make_edit(Edit { rules: lists_on_plan()[4] })
+    Peers.make_edit(Edit { rules: after_move() })
     wait(5s)
     Peers.read_errors[Peers.reads] = retry_after(3600, status: 429)
     expect process.wait_for_exit(1m) == 4
@@ -1809,7 +1829,7 @@ test "whatever the replies and the limit, no step is late, and only being stoppe
     Peers.land_late_write()
     all_changes = Peers.changes
 
-    Peers.make_edit(Edit { rules: lists_on_plan()[0] })
+    Peers.make_edit(Edit { rules: before_move() })
     Peers.changes = []
     Peers.writes = 0
     arrange(fates)
@@ -1841,7 +1861,7 @@ test "whatever the replies and the limit, no step is late, and only being stoppe
 test "with a time limit, whatever fails, each step is taken once, and a second run finishes" {
   with_base(() => {
     first = simulate(() => reorder_from_base("--time-limit 3s"))
-    if first.exit_code == 0 { expect Peers.rules == lists_on_plan()[4] }
+    if first.exit_code == 0 { expect Peers.rules == after_move() }
     if first.stderr.contains("Nothing was changed") { expect Peers.changes.is_empty() }
     expect reorder_from_base().exit_code == 0 and Peers.changes == move_changes
   })
@@ -1922,7 +1942,7 @@ test "whatever its reply and the limit, a step with no ETag can't land once the 
     delay_ms: delay.ms(),
   }
 
-  with_base(() => {
+  with_move(() => {
     Peers.etags = :absent
     Peers.mishaps[step.number] = if step.lands_at is some(quarters) {
       :answer_then_land(reply, window * quarters / 4)
@@ -1952,7 +1972,7 @@ test "whatever its reply and the limit, a step with no ETag can't land once the 
 // ## Rules that differ only by name
 
 test "a rerun reuses a temporary rule that's a copy of two rules, and needs no more room" {
-  with_base(() => {
+  with_move(() => {
     desired = [open_ssh(), rule("web allow tcp any any 22"), rule("https allow tcp any any 443")]
     write_file("rules.json", json.encode(desired))
     Peers.rules = [open_ssh(), open_web()]
@@ -1979,7 +1999,7 @@ const undo_text = "The list may be partly changed. "
   + "Running again will undo the edit unless it's first put into RULES.\n"
 
 test "a colleague's block that stops the run is printed, and stays once it's put into RULES" {
-  with_base(() => {
+  with_move(() => {
     Peers.mishaps[1] = :edit_before(Edit { on_top: admin_block() })
     run = reorder()
     expect run.exit_code == 4 and Peers.writes == 2
@@ -1989,18 +2009,18 @@ test "a colleague's block that stops the run is printed, and stays once it's put
         + "Sample admin changed from allow to deny. {undo_text}"
 
     Peers.kept = [:deny]
-    write_file("rules.json", json.encode([admin_block()] + lists_on_plan()[4]))
-    expect reorder().exit_code == 0 and Peers.rules == [admin_block()] + lists_on_plan()[4]
+    write_file("rules.json", json.encode([admin_block()] + after_move()))
+    expect reorder().exit_code == 0 and Peers.rules == [admin_block()] + after_move()
     expect Peers.changes.all(change => not change.contains("incident"))
   })
 }
 
 test "a colleague's block of no sample is removed, and isn't printed as a difference" {
-  with_base(() => {
+  with_move(() => {
     Peers.mishaps[1] = :edit_before(Edit { on_top: incident() })
     run = reorder()
     expect run.exit_code == 0 and run.stderr == "" and differences_in(run).is_empty()
-    expect Peers.rules == lists_on_plan()[4]
+    expect Peers.rules == after_move()
   })
 }
 
@@ -2033,7 +2053,7 @@ test "whatever edit stops a run, it prints what a run with a base does, and advi
   with_base(() => {
     if is_full { Peers.max_rules = max(edited.size, 4) }
     runs = ["", "--base base.json"].map(option => {
-      Peers.make_edit(Edit { rules: lists_on_plan()[0] })
+      Peers.make_edit(Edit { rules: before_move() })
       Peers.mishaps[Peers.writes + step] = if is_after_step {
         :edit_after(Edit { rules: edited })
       } else {
@@ -2043,7 +2063,7 @@ test "whatever edit stops a run, it prints what a run with a base does, and advi
       reorder(option)
     })
 
-    is_cut_off = treatment(edited, :deny, samples()[1]) == :deny
+    is_cut_off = treatment(edited, :deny, admin()) == :deny
     if runs[0].exit_code == 0 {
       expect not is_cut_off and differences_in(runs[0]).is_empty()
       return
@@ -2057,7 +2077,7 @@ test "whatever edit stops a run, it prints what a run with a base does, and advi
 }
 
 test "the tenth edit is reported too, and so is one that comes with a new default action" {
-  with_base(() => {
+  with_move(() => {
     Peers.etags = :absent
     last = each(9, 0)
     for n in 0..=last {
@@ -2087,7 +2107,7 @@ fn retry_at_date(seconds: Int, ahead: Duration, status: Int = 429) -> FakeRespon
 }
 
 test "a step waits for a date on a clock that's behind, and for a second after Retry-After: 0" {
-  with_base(() => {
+  with_move(() => {
     (answer, asked) = each((retry_at_date(5, ahead: -10s), 5s), (retry_after(0, status: 429), 1s))
     Peers.mishaps[1] = :answer_only(answer)
     expect reorder_for(asked, "").exit_code == 0 and Peers.changes == move_changes
@@ -2095,7 +2115,7 @@ test "a step waits for a date on a clock that's behind, and for a second after R
 }
 
 test "dates on a clock that's an hour ahead don't use up the time limit" {
-  with_base(() => {
+  with_move(() => {
     Peers.read_errors[0] = retry_at_date(2, ahead: 1h)
     Peers.mishaps[1] = :answer_only(retry_at_date(2, ahead: 1h))
     process = start_command(command("--time-limit 10m"))
@@ -2118,7 +2138,7 @@ test "on any clock, a date is the same as its seconds, and no wait is the same a
   has_limit: Bool,
 ) {
   (is_of_step, call) = each((false, 0), (false, 1), (true, 1))  // the first read, a reread, a step
-  with_base(() => {
+  with_move(() => {
     runs = ["plain", "seconds", "date"].map(form => {
       answer = match form {
         "date" => retry_at_date(seconds, ahead: 1s * skew, status)
@@ -2126,7 +2146,7 @@ test "on any clock, a date is the same as its seconds, and no wait is the same a
         else => retry_after(max(seconds, 0), status)
       }
 
-      Peers.make_edit(Edit { rules: lists_on_plan()[0] })
+      Peers.make_edit(Edit { rules: before_move() })
       Peers.mishaps = Map()
       Peers.read_errors = Map()
       if is_after_refusal {
@@ -2156,7 +2176,7 @@ test "on any clock, a date is the same as its seconds, and no wait is the same a
 }
 
 test "a date is counted by our clock if the reply has no valid Date" {
-  with_base(() => {
+  with_move(() => {
     until = Clock.now().round_down(1s) + 5s
     dates: List<(Text, Text)> = each([], [("date", "")], [("date", "yesterday")])
     answer = FakeResponse {
