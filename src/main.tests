@@ -3,205 +3,32 @@ import json
 import tasks
 import time
 import server/scenarios {
-  Behavior, CommandResult, FakeResponse, PeerRequest, Peers, peer_address, run_command, set_peer,
+  Behavior, CommandResult, FakeResponse, Peers, peer_address, run_command, set_peer,
   set_peer_behavior, start_command, wait, write_file,
 }
 import ./examples { SmallRule, rule, sample, small_rules, to_port }
-import ./policy { Action, Rule, Sample, treatment }
-
-with scenarios
-
-// ## The lists
-
-fn ssh() -> Rule { rule("ssh allow tcp any 10.0.0.0/24 22") }
-fn web() -> Rule { rule("web allow tcp any 10.0.0.5 443") }
-fn block() -> Rule { rule("block deny any 192.0.2.0/24 any any") }
-fn ftp() -> Rule { rule("ftp allow tcp any any 21") }
-fn dns() -> Rule { rule("dns allow udp any any 53") }
-
-// The change opens the website to the blocked network, and replaces ftp with dns.
-fn old_rules() -> List<Rule> { [block(), ssh(), web(), ftp()] }
-fn new_rules() -> List<Rule> { [web(), block(), ssh(), dns()] }
-
-fn customer() -> Sample {
-  Sample { ..sample("tcp 203.0.113.7 10.0.0.5 443"), name: "customer" }
+import ./policy { Rule, Sample, treatment }
+import ./tests/fake_firewall {
+  AskedSeconds, Edit, Etags, FakeFirewall, Fates, arrange, retry_after,
+}
+import ./tests/lists {
+  StepNumber, admin, admin_block, after_move, before_move, block, customer, dns, ftp,
+  halfway_through_move, incident, incident_line, lists_on_plan, move_changes, move_lines, new_rules,
+  old_rules, open_ssh, open_web, plan_text, planned_changes, samples, ssh, web, web_copy,
+}
+import ./tests/messages {
+  differences_in, done_text, long_wait_text, no_etag_text, partway_text, refusal, room_text,
+  stopped_partway,
 }
 
-fn admin() -> Sample {
-  Sample { ..sample("tcp 203.0.113.7 10.0.0.9 22"), name: "admin" }
-}
+with scenarios, Peers = FakeFirewall { rules: old_rules() }
 
-fn intruder() -> Sample {
-  Sample { ..sample("tcp 192.0.2.1 10.0.0.9 22"), name: "intruder" }
-}
+// ## Setting up a run
 
-fn visitor() -> Sample {
-  Sample { ..sample("tcp 192.0.2.1 10.0.0.5 443"), name: "visitor" }
-}
+// FIREWALL_URL isn't set.
+pub fn without_firewall(story: fn()) { scenarios.run(main, autostart: false, story) }
 
-fn samples() -> List<Sample> { [customer(), admin(), intruder(), visitor()] }
-
-// ## The fake firewall
-
-shared type FakeFirewall {
-  rules: List<Rule>,
-  max_rules: Size? = none,
-  changes: List<Text> = [],  // those that took effect, such as "insert 6 dns"
-  refused_name: Text? = none,
-  writes: Int = 0,
-  last_write_at: Moment = Moment.epoch(),
-  outside_edits: Int = 0,
-  default: Action = :deny,
-  etags: Etags = :absent,
-  reads: Int = 0,
-  // Reads that come with another kind of ETag, by their number from 0.
-  odd_etags: Map<Int, Etags> = Map(),
-  // Reads that get an error, by their number.
-  read_errors: Map<Int, FakeResponse> = Map(),
-  unguarded_writes: Int = 0,  // those with no If-Match
-  // What goes wrong with a write, by its number from 0.
-  mishaps: Map<Int, Mishap> = Map(),
-  quiet_until: Moment = Moment.epoch(),
-  late_write: (Moment, Write, Text?)? = none,  // when it lands, and its If-Match
-  // The samples that both lists treat alike, and how.
-  watched: List<Sample> = [customer(), admin(), intruder()],
-  kept: List<Action> = [:allow, :allow, :deny],
-}
-
-type Write = insert(position: Int, body: Text) | remove(position: Int)
-
-type Etags = absent | weak | lowercase_weak | blank | star | strong
-
-// Someone else replaces the rules, puts one on top, changes the default, or does several of those.
-data Edit { rules: List<Rule>? = none, on_top: Rule? = none, default: Action? = none }
-
-type Mishap =
-  | lose_reply
-  | answer_only(FakeResponse)  // without making the change
-  | answer_then_land(FakeResponse, delay: Duration)
-  | edit_before(Edit)
-  | edit_after(Edit)
-
-FakeFirewall is Peers {
-  fn respond(edit self, request: PeerRequest) -> FakeResponse {
-    expect Clock.now() >= @quiet_until  // No call comes before a Retry-After is up.
-    response = @answer(request)
-    if response.status == 0 { return response }  // It's lost, with its headers.
-    for (name, value) in response.headers {
-      if name == "retry-after" and value.to_int() is some(seconds) {
-        @quiet_until = Clock.now() + 1s * seconds
-      }
-    }
-
-    response
-  }
-}
-
-fn FakeFirewall.answer(edit self, request: PeerRequest) -> FakeResponse {
-  if request.header("authorization") != "Bearer placeholder-token" {
-    return FakeResponse { status: 401 }
-  }
-
-  @land_late_write()
-  if request.route == ["GET", "rules"] {
-    expect request.header("cache-control") == "no-cache"  // A cached list has stale positions.
-    number = @reads
-    @reads += 1
-    if @read_errors.get(number) is some(answer) { return answer }
-    return @listing(@odd_etags.get(number) else @etags)
-  }
-
-  mishap = @mishaps.swap_remove(@writes)
-  @writes += 1
-  @last_write_at = Clock.now()
-  if request.header("if-match") is none { @unguarded_writes += 1 }
-  if mishap is some(:answer_only(answer)) { return answer }
-  if mishap is some(:edit_before(outside)) { @make_edit(outside) }
-  if request.header("if-match") is some(etag) and (@etags != :strong or etag != @etag()) {
-    return FakeResponse { status: 412 }
-  }
-
-  if mishap is some(:answer_then_land(answer, delay)) {
-    @late_write =
-      (Clock.now() + delay, write_of(request), request.header("if-match").map(tag => "{tag}"))
-    return answer
-  }
-
-  response = @apply(write_of(request))
-  if mishap is some(:edit_after(outside)) { @make_edit(outside) }
-  if mishap is some(:lose_reply) { FakeResponse { status: 0 } } else { response }
-}
-
-fn write_of(request: PeerRequest) -> Write {
-  match request.route {
-    ["POST", "rules", position] => :insert(position.to_int() else 0, request.body)
-    ["DELETE", "rules", position] => :remove(position.to_int() else 0)
-    else => panic("no such route")
-  }
-}
-
-fn FakeFirewall.apply(edit self, write: Write) -> FakeResponse {
-  match write {
-    :insert(position, body) => @insert(position, body)
-    :remove(position) => @remove(position)
-  }
-}
-
-fn FakeFirewall.land_late_write(edit self) {
-  if @late_write is some((due, write, if_match)) and due <= Clock.now() {
-    if if_match is none or if_match == @etag() { _ = @apply(write) }
-    @late_write = none
-  }
-}
-
-fn FakeFirewall.make_edit(edit self, outside: Edit) {
-  if outside.rules is some(rules) { @rules = rules }
-  if outside.on_top is some(added) { @rules.insert(0, added) }
-  if outside.default is some(action) { @default = action }
-  @outside_edits += 1
-}
-
-fn FakeFirewall.etag(self) -> Text { "\"{@changes.size}-{@rules.size}-{@outside_edits}\"" }
-
-fn FakeFirewall.listing(self, etags: Etags) -> FakeResponse {
-  limit = if @max_rules is some(n) { ",\"max_rules\":{n}" } else { "" }
-  FakeResponse {
-    headers: match etags {
-      :absent => []
-      :weak => [("etag", "W/{@etag()}")]
-      :lowercase_weak => [("etag", "w/{@etag()}")]
-      :blank => [("etag", "")]
-      :star => [("etag", "*")]
-      :strong => [("etag", @etag())]
-    },
-    body: "\{\"default\":\"{@default.name}\",\"rules\":{json.encode(@rules)}{limit}\}",
-  }
-}
-
-fn FakeFirewall.insert(edit self, position: Int, body: Str) -> FakeResponse {
-  added = json.try_decode<Rule>(body) else panic("not a rule")
-  if added.name == @refused_name { return FakeResponse { status: 403, body: "not permitted" } }
-  expect 1 <= position <= @rules.size + 1 and @rules.size != @max_rules
-  expect @rules.all(other => other.name != added.name)
-  @rules.insert(position - 1, added)
-  @record("insert {position} {added.name}")
-}
-
-fn FakeFirewall.remove(edit self, position: Int) -> FakeResponse {
-  removed = @rules.remove(position - 1)
-  expect removed != ssh() and removed != block()  // No test has a reason to move these.
-  @record("remove {position} {removed.name}")
-}
-
-// After every change, the samples that both lists treat alike still get that treatment.
-fn FakeFirewall.record(edit self, change: Str) -> FakeResponse {
-  @changes.push(change)
-  expect @watched.map(one => treatment(@rules, :deny, one)) == @kept
-  FakeResponse { status: 204 }
-}
-
-with Peers = FakeFirewall { rules: old_rules() }
-
+// The files and the firewall hold the mixed change in lists.tests, and there are no ETags.
 fn with_firewall(story: fn()) {
   variables: [Str] = ["FIREWALL_URL={peer_address("firewall")}", "FIREWALL_TOKEN=placeholder-token"]
   scenarios.run(main, autostart: false, settings: variables, () => {
@@ -211,6 +38,33 @@ fn with_firewall(story: fn()) {
   })
 }
 
+fn start_from_ftp_ssh_web(desired: [Rule]) {
+  Peers.rules = before_move()
+  Peers.watched = [admin()]
+  Peers.kept = [:allow]
+  write_file("rules.json", json.encode(desired))
+  write_file("samples.json", json.encode([admin()]))
+}
+
+// The change moves web to the top in four steps, and ETags are strong.
+fn with_move(story: fn()) {
+  with_firewall(() => {
+    Peers.etags = :strong
+    start_from_ftp_ssh_web(after_move())
+    story()
+  })
+}
+
+// The same, with the list before the move in base.json.
+fn with_base(story: fn()) {
+  with_move(() => {
+    write_file("base.json", json.encode(before_move()))
+    story()
+  })
+}
+
+// ## Running the command
+
 // Most tests have no ETags, since If-Match would hide a step that's sent at the wrong time.
 fn command(options: Str = "") -> Text {
   consent = if Peers.etags == :strong { "" } else { "--allow-no-etag" }
@@ -219,23 +73,25 @@ fn command(options: Str = "") -> Text {
 
 fn reorder(options: Str = "") -> CommandResult { run_command(command(options)) }
 
-fn refusal(exit_code: Int, reason: Str) -> CommandResult {
-  CommandResult { exit_code, stderr: "reorder: {reason}. Nothing was changed.\n" }
+const tied_command = "rules.json samples.json --base base.json"
+
+fn reorder_from_base(options: Str = "") -> CommandResult { reorder("--base base.json {options}") }
+
+// Runs the command, and expects it to end within a moment of `time`.
+fn reorder_for(time: Duration, options: Str) -> CommandResult {
+  began = Clock.now()
+  process = start_command(command(options))
+  exit_code = process.wait_for_exit(time + 300ms) else panic("the run is still going")
+  expect Clock.now() - began >= time
+  CommandResult { exit_code, stdout: process.stdout(), stderr: process.stderr() }
 }
 
+type Tenths = Int where 1 <= it <= 150
+
+// This allows for a call's time on the simulated network.
+const latency = 50ms
+
 // ## Planning
-
-const plan_text = """
-  Sample visitor changes from deny to allow.
-  Planned 6 steps.
-  insert 1 reorder-tmp-1: allow tcp from any to 10.0.0.5/32 port 443 (temporary)
-  insert 6 dns: allow udp from any to any port 53
-  remove 5 ftp: allow tcp from any to any port 21
-  remove 4 web: allow tcp from any to 10.0.0.5/32 port 443
-  insert 1 web: allow tcp from any to 10.0.0.5/32 port 443
-  remove 2 reorder-tmp-1: allow tcp from any to 10.0.0.5/32 port 443 (temporary)
-
-  """
 
 test "a dry run prints the plan, and changes nothing" {
   with_firewall(() => {
@@ -303,17 +159,6 @@ test "a list that can't be read or understood is left alone" {
 
 // ## Changing the list
 
-const done_text = "The firewall's list matches the file.\n"
-
-const planned_changes: List<Text> = [
-  "insert 1 reorder-tmp-1",
-  "insert 6 dns",
-  "remove 5 ftp",
-  "remove 4 web",
-  "insert 1 web",
-  "remove 2 reorder-tmp-1",
-]
-
 test "it takes the steps that it prints, and a second run has nothing to do" {
   with_firewall(() => {
     Peers.etags = each(Etags.all)
@@ -379,10 +224,6 @@ test "a removal that lands late is waited for" {
     expect reorder(options).exit_code == 0 and Peers.changes == planned_changes
     expect Peers.writes == 6
   })
-}
-
-fn retry_after(seconds: Int, status: Int) -> FakeResponse {
-  FakeResponse { status, headers: [("retry-after", "{seconds}")] }
 }
 
 test "a removal that's turned away by anything but a 4xx may still land, and isn't sent twice" {
@@ -486,23 +327,6 @@ test "it gets through a firewall that often fails" {
     set_peer("firewall", :ok)
     expect reorder().exit_code == 0 and Peers.changes == planned_changes
   })
-}
-
-type Doubtful = Int where it is 0 | 302 | 500 | 502 | 503 | 504
-type Seconds = Int where 0 <= it <= 5
-type Fate = taken | busy | forbidden | dropped(Doubtful) | lands(Doubtful, after: Seconds)
-type Fates = List<Fate> where it.size < 10  // Ten tries in a row would end the run.
-
-fn arrange(fates: Fates) {
-  for write, fate in fates {
-    Peers.mishaps[write] = match fate {
-      :taken => continue
-      :busy => :answer_only(retry_after(1, status: 429))
-      :forbidden => :answer_only(FakeResponse { status: 403, body: "" })
-      :dropped(status) => :answer_only(retry_after(1, status))
-      :lands(status, after) => :answer_then_land(retry_after(1, status), 1s * after)
-    }
-  }
 }
 
 test "whatever the replies, each step is taken once, and the exit code is true" (fates: Fates) {
@@ -693,18 +517,6 @@ test "with ETags, two people can run it at once" {
 
 // ## A firewall with no strong ETag
 
-// Each of these rules allows one port from anywhere. The only sample needs ssh.
-fn open_ssh() -> Rule { rule("ssh allow tcp any any 22") }
-fn open_web() -> Rule { rule("web allow tcp any any 443") }
-
-fn start_from_ftp_ssh_web(desired: [Rule]) {
-  Peers.rules = before_move()
-  Peers.watched = [admin()]
-  Peers.kept = [:allow]
-  write_file("rules.json", json.encode(desired))
-  write_file("samples.json", json.encode([admin()]))
-}
-
 test "with no strong ETag, an edit just before a step or a late removal can't take out ssh" {
   with_firewall(() => {
     start_from_ftp_ssh_web([open_ssh(), open_web()])
@@ -738,8 +550,6 @@ test "whichever reads have a strong ETag, the run goes just as far as they do" {
     }
   })
 }
-
-const no_etag_text = "the firewall sent no strong ETag, so a step needs --allow-no-etag"
 
 test "with no strong ETag, a step needs --allow-no-etag, and a list that matches doesn't" {
   with_firewall(() => {
@@ -829,7 +639,6 @@ test "a read's Retry-After is announced and waited out, even past the settle tim
 }
 
 type ErrorStatus = Int where it is 302 | 403 | 408 | 409 | 412 | 429 | 500 | 502 | 503 | 504
-type AskedSeconds = Int where it is 0 | 1 | 5 | 30 | 60 | 61 | 70 | 120 | 3600 | 200_000
 type CallNumber = Int where 0 <= it <= 9
 data Rebuff { call: CallNumber, status: ErrorStatus, seconds: AskedSeconds }
 type Rebuffs = List<Rebuff> where it.size < 6  // Six reads in a row could end the run.
@@ -992,7 +801,7 @@ test "a mapped rule that's on the firewall is read, and removed" {
 }
 
 test "the rules file is judged before FIREWALL_URL is looked for" {
-  scenarios.run(main, autostart: false, () => {
+  without_firewall(() => {
     (rules, options, complaint) = each(
       ("block deny any ::ffff:203.0.113.7 any any; ssh allow tcp any any 22", "", "IPv4"),
       (
@@ -1107,68 +916,13 @@ test "an export that can't be written is a failure" {
 }
 
 test "an export needs FIREWALL_URL" {
-  scenarios.run(main, autostart: false, () => {
+  without_firewall(() => {
     run = run_command("--export")
     expect run.exit_code == 2 and run.stdout == "" and run.stderr.contains("FIREWALL_URL")
   })
 }
 
 // ## Starting from a base
-
-fn incident() -> Rule { rule("incident deny any 198.51.100.9 any any") }
-fn web_copy() -> Rule { Rule { ..open_web(), name: "reorder-tmp-1" } }
-
-fn before_move() -> List<Rule> { [ftp(), open_ssh(), open_web()] }
-fn halfway_through_move() -> List<Rule> { [web_copy(), ftp(), open_ssh()] }
-fn after_move() -> List<Rule> { [open_web(), ftp(), open_ssh()] }
-
-// The list after each number of steps.
-fn lists_on_plan() -> List<List<Rule>> {
-  [
-    before_move(),
-    [web_copy(), ftp(), open_ssh(), open_web()],
-    halfway_through_move(),
-    [open_web(), web_copy(), ftp(), open_ssh()],
-    after_move(),
-  ]
-}
-
-const move_lines: List<Text> = [
-  "insert 1 reorder-tmp-1: allow tcp from any to any port 443 (temporary)\n",
-  "remove 4 web: allow tcp from any to any port 443\n",
-  "insert 1 web: allow tcp from any to any port 443\n",
-  "remove 2 reorder-tmp-1: allow tcp from any to any port 443 (temporary)\n",
-]
-
-const move_changes: List<Text> = [
-  "insert 1 reorder-tmp-1",
-  "remove 4 web",
-  "insert 1 web",
-  "remove 2 reorder-tmp-1",
-]
-
-const incident_line = "Added incident: deny any from 198.51.100.9/32 to any\n"
-const room_text = "The firewall is short of room, so only the samples are protected on the way.\n"
-const tied_command = "rules.json samples.json --base base.json"
-
-// The change moves web to the top in four steps, and ETags are strong.
-fn with_move(story: fn()) {
-  with_firewall(() => {
-    Peers.etags = :strong
-    start_from_ftp_ssh_web(after_move())
-    story()
-  })
-}
-
-// The same, with the list before the move in base.json.
-fn with_base(story: fn()) {
-  with_move(() => {
-    write_file("base.json", json.encode(before_move()))
-    story()
-  })
-}
-
-fn reorder_from_base(options: Str = "") -> CommandResult { reorder("--base base.json {options}") }
 
 fn off_plan(stdout: Str) -> CommandResult {
   reason = "the firewall's list isn't the base or on the plan from it, so take a fresh export"
@@ -1297,7 +1051,7 @@ test "an export with a mapped rule serves as the base" {
 }
 
 test "the base is read like the rules file, before FIREWALL_URL is looked for" {
-  scenarios.run(main, autostart: false, () => {
+  without_firewall(() => {
     legacy = [21, 23].map(port => rule("legacy allow tcp any any {port}"))
     mapped = [rule("block deny any ::ffff:203.0.113.7 any any"), open_ssh()]
     write_file("rules.json", json.encode([open_ssh()]))
@@ -1320,15 +1074,6 @@ test "the base is read like the rules file, before FIREWALL_URL is looked for" {
 fn left_plan_text(changed: Str = "the list") -> Text {
   "reorder: someone else changed {changed}. The list may be partly changed. "
     + "Take a fresh export with --export.\n"
-}
-
-fn differences_in(run: CommandResult) -> List<Text> {
-  run.stdout.lines()
-    .filter(
-      line => line.words().first() is some("Added" | "Edited" | "Removed")
-        or line.contains("order of")
-    )
-    .map(line => "{line}\n")
 }
 
 test "a colleague's rule stops the run, and a fresh export lets another keep it" {
@@ -1522,10 +1267,8 @@ test "for any two lists, runs that keep stopping take just the steps of one run 
 
 // ## A time limit
 
-const partway_text = "The list may be partly changed. Run the command again to finish.\n"
-
 test "the time limit is a time of more than 0s, and is judged before FIREWALL_URL is looked for" {
-  scenarios.run(main, autostart: false, () => {
+  without_firewall(() => {
     write_file("rules.json", json.encode([open_ssh()]))
     write_file("samples.json", json.encode([admin()]))
     write_file("base.json", "[]")
@@ -1579,19 +1322,6 @@ test "with no ETag, the time limit lets a slow step show, and no other is printe
   })
 }
 
-// Runs the command, and expects it to end within a moment of `time`.
-fn reorder_for(time: Duration, options: Str) -> CommandResult {
-  began = Clock.now()
-  process = start_command(command(options))
-  exit_code = process.wait_for_exit(time + 300ms) else panic("the run is still going")
-  expect Clock.now() - began >= time
-  CommandResult { exit_code, stdout: process.stdout(), stderr: process.stderr() }
-}
-
-fn long_wait_text(seconds: Int) -> Text {
-  "the firewall asked for a wait of {seconds}s, which would end after the --time-limit"
-}
-
 test "a first read that's never answered, or is still being tried, ends when the time is up" {
   with_move(() => {
     (response, limit) = each<(scenarios.PeerResponse, Duration)>(
@@ -1633,10 +1363,6 @@ test "a first read that gives up by itself doesn't blame the time limit" {
 }
 
 // ## A time limit, once a step has been sent
-
-fn stopped_partway(reason: Str, steps_left: Int) -> Text {
-  "reorder: {reason}, with {steps_left.with_noun("step", "steps")} to go. {partway_text}"
-}
 
 test "a step's wait that won't fit stops the run at once, and the same command finishes" {
   with_base(() => {
@@ -1809,11 +1535,6 @@ test "a list that matched isn't trusted if a step with no ETag may have landed o
 
 // ## A time limit, when things go wrong
 
-type Tenths = Int where 1 <= it <= 150
-
-// This allows for a call's time on the simulated network.
-const latency = 50ms
-
 test "whatever the replies and the limit, no step is late, and only being stopped changes the run" (
   fates: Fates,
   tenths: Tenths,
@@ -1913,7 +1634,6 @@ test "a removal that never lands is given its Retry-After and settle time, unles
 
 type SlowStatus = Int where it is 0 | 202 | 302 | 408 | 503 | 504
 type ReplySeconds = Int where it is 0 | 1 | 5 | 9 | 30
-type StepNumber = Int where 0 <= it <= 3
 
 // The step lands at some share of the time that it has, or never.
 data SlowStep {
@@ -1992,8 +1712,6 @@ test "a rerun reuses a temporary rule that's a copy of two rules, and needs no m
 }
 
 // ## Someone else's edit, with no base
-
-fn admin_block() -> Rule { rule("incident deny any 203.0.113.7 any any") }
 
 const undo_text = "The list may be partly changed. "
   + "Running again will undo the edit unless it's first put into RULES.\n"
