@@ -6,7 +6,7 @@ import server/scenarios {
   Behavior, CommandResult, FakeResponse, Peers, peer_address, run_command, set_peer,
   set_peer_behavior, start_command, wait, write_file,
 }
-import ./examples { SmallRule, rule, sample, small_rules, to_port }
+import ./examples { SmallRule, rule, small_rules, to_port }
 import ./policy { Rule, Sample, treatment }
 import ./tests/fake_firewall {
   AskedSeconds, Edit, Etags, FakeFirewall, Fates, arrange, retry_after,
@@ -29,7 +29,7 @@ with scenarios, Peers = FakeFirewall { rules: old_rules() }
 pub fn without_firewall(story: fn()) { scenarios.run(main, autostart: false, story) }
 
 // The files and the firewall hold the mixed change in lists.tests, and there are no ETags.
-fn with_firewall(story: fn()) {
+pub fn with_firewall(story: fn()) {
   variables: [Str] = ["FIREWALL_URL={peer_address("firewall")}", "FIREWALL_TOKEN=placeholder-token"]
   scenarios.run(main, autostart: false, settings: variables, () => {
     write_file("rules.json", json.encode(new_rules()))
@@ -71,7 +71,7 @@ fn command(options: Str = "") -> Text {
   "rules.json samples.json {consent} {options}"
 }
 
-fn reorder(options: Str = "") -> CommandResult { run_command(command(options)) }
+pub fn reorder(options: Str = "") -> CommandResult { run_command(command(options)) }
 
 const tied_command = "rules.json samples.json --base base.json"
 
@@ -110,31 +110,6 @@ test "if no safe plan is found, nothing is changed" {
     write_file("rules.json", json.encode(new_rules() + [ftp()]))
     expect reorder() == refusal(1, "the file has 5 rules, and the firewall holds at most 4")
     expect Peers.rules == old_rules()
-  })
-}
-
-test "a mistake in a file is reported with its place" {
-  with_firewall(() => {
-    expect run_command("nothing samples.json") == refusal(2, `"nothing": no such file or folder`)
-
-    write_file("samples.json", json.encode(samples()).replace("10.0.0.9", "10.0.0"))
-    expect reorder()
-      == refusal(2, `"samples.json": "[1].destination": must be an IP address, such as 192.0.2.1`)
-
-    write_file("rules.json", json.encode([web(), ssh(), web()]))
-    expect reorder() == refusal(2, `"rules.json": two rules are named web`)
-  })
-}
-
-test "a field that isn't known, or no time to settle, is refused" {
-  with_firewall(() => {
-    expect reorder("--settle 0s").exit_code == 2
-
-    (file, text) =
-      each(("rules.json", json.encode(new_rules())), ("samples.json", json.encode(samples())))
-    write_file(file, text.replace(`"name"`, `"enabled":false,"name"`))
-    reason = "\"{file}\": \"[0]\": line 1: the name at column 3 isn't allowed here"
-    expect reorder() == refusal(2, reason)
   })
 }
 
@@ -734,191 +709,6 @@ test "the read that judges a step is tried six times, unless that's no use" {
     Peers.mishaps[0] = :answer_only(FakeResponse { status: 412 })
     for number in 1..=failures { Peers.read_errors[number] = error }
     expect start_command(command()).wait_for_exit(11m) == exit_code
-  })
-}
-
-// ## Rules in mapped form
-
-test "a block that's written in mapped form is refused" {
-  with_firewall(() => {
-    mapped = rule("mapped deny any ::ffff:198.51.100.7 any any")
-    write_file("rules.json", json.encode([mapped] + old_rules()))
-    run = reorder(each("", "--dry-run"))
-    expect run.exit_code == 2 and run.stdout == "" and Peers.reads == 0
-    expect run.stderr.contains("rule mapped") and run.stderr.contains("as IPv4")
-  })
-}
-
-// A rules file whose second rule has `network` at one end, just as it's spelled.
-fn file_with(network: Str, end: Str) -> Text {
-  ends = if end == "source" { "192.0.2.9 any" } else { "any 192.0.2.9" }
-  json.encode([ssh(), rule("odd deny any {ends} any")]).replace("192.0.2.9/32", network)
-}
-
-test "a network inside ::ffff:0:0/96 is refused, however it's spelled" {
-  with_firewall(() => {
-    network = each(
-      "::ffff:203.0.113.7",
-      "::ffff:cb00:7107/128",
-      "0:0:0:0:0:FFFF:a00:0/120",
-      "0000::ffff:255.255.255.255",
-      "::ffff:128.0.0.0/97",
-      "::ffff:0:0/96",
-    )
-    end = each("source", "destination")
-    write_file("rules.json", file_with(network, end))
-    run = reorder()
-    expect run.exit_code == 2 and Peers.reads == 0
-    expect run.stderr.contains("{end} of rule odd") and run.stderr.contains("as IPv4")
-  })
-}
-
-test "a network that's wider than that, or beside it, is valid, and so is a mapped sample" {
-  with_firewall(() => {
-    network = each(
-      "::/0",
-      "::/80",
-      "::fffe:0:0/95",
-      "::fffe:ffff:ffff",
-      "::1:0:0:0",
-      "::1:ffff:0:0/96",
-      "1::ffff:0:0/96",
-      "::203.0.113.7",
-      "64:ff9b::/96",
-      "203.0.113.7",
-    )
-    write_file("rules.json", file_with(network, each("source", "destination")))
-    write_file("samples.json", json.encode([sample("tcp ::ffff:203.0.113.7 10.0.0.9 22")]))
-    expect reorder("--dry-run").exit_code == 0
-  })
-}
-
-test "a mapped rule that's on the firewall is read, and removed" {
-  with_firewall(() => {
-    Peers.rules.push(rule("mapped deny any ::ffff:198.51.100.7 any any"))
-    expect reorder().exit_code == 0 and Peers.rules == new_rules()
-  })
-}
-
-test "the rules file is judged before FIREWALL_URL is looked for" {
-  without_firewall(() => {
-    (rules, options, complaint) = each(
-      ("block deny any ::ffff:203.0.113.7 any any; ssh allow tcp any any 22", "", "IPv4"),
-      (
-        "ssh allow tcp any any 22; lan allow tcp any 0:0:0:0:0:FFFF:a00:0/120 443",
-        "--dry-run",
-        "IPv4",
-      ),
-      ("all4 deny any ::ffff:0:0/96 any any", "", "IPv4"),
-      (
-        "all6 deny any ::/0 any any; wide deny any ::fffe:0:0/95 any any",
-        "--allow-no-etag",
-        "FIREWALL_URL",
-      ),
-    )
-    write_file("rules.json", json.encode(rules.split(';').map(text => rule(text))))
-    write_file("samples.json", json.encode([sample("tcp ::ffff:203.0.113.7 10.0.0.9 22")]))
-    run = run_command("rules.json samples.json {options}")
-    expect run.exit_code == 2 and run.stdout == "" and run.stderr.contains(complaint)
-  })
-}
-
-// ## Exporting
-
-test "an export is a rules file with a line for each rule, and needs no ETag" {
-  with_firewall(() => {
-    Peers.rules = [block(), web()]
-    Peers.etags = each(Etags.all)
-    lines: [Str] = [
-      "[",
-      `  {"name":"block","action":"deny","protocol":"any","source":"192.0.2.0/24",`
-        + `"destination":"any","ports":"any"},`,
-      `  {"name":"web","action":"allow","protocol":"tcp","source":"any",`
-        + `"destination":"10.0.0.5/32","ports":"443"}`,
-      "]\n",
-    ]
-    exported = run_command("--export")
-    expect exported == CommandResult { stdout: lines.join("\n") }
-
-    write_file("rules.json", exported.stdout)
-    expect reorder() == CommandResult { stdout: "Planned 0 steps.\n" + done_text }
-    expect Peers.writes == 0
-  })
-}
-
-test "temporary and mapped rules are exported as they are, each with a warning" {
-  with_firewall(() => {
-    Peers.rules = [
-      rule("from deny any ::ffff:198.51.100.7 any any"),
-      rule("wide deny any ::/0 ::fffe:0:0/95 any"),
-      rule("reorder-tmp-7 allow tcp any any 443"),
-      rule("to deny any any ::ffff:0:0/96 any"),
-    ]
-    run = run_command("--export")
-    expect run.exit_code == 0 and json.try_decode<List<Rule>>(run.stdout) == Peers.rules
-    expect run.stderr == """
-      reorder: warning: rule from is inside ::ffff:0:0/96, so write it as IPv4 in RULES.
-      reorder: warning: rule reorder-tmp-7 is temporary, so leave it out of RULES.
-      reorder: warning: rule to is inside ::ffff:0:0/96, so write it as IPv4 in RULES.
-
-      """
-  })
-}
-
-test "an export takes no files or other options" {
-  with_firewall(() => {
-    extra = each(
-      "rules.json",
-      "rules.json samples.json",
-      "--dry-run",
-      "--settle 60s",
-      "--time-limit 10m",
-      "--base rules.json",
-      "--allow-no-etag",
-    )
-    run = run_command("--export {extra}")
-    expect run.exit_code == 2 and run.stdout == "" and run.stderr.contains("--export")
-    expect Peers.reads == 0
-  })
-}
-
-test "anything but an export needs both files" {
-  with_firewall(() => {
-    run = run_command(each("", "rules.json", "--dry-run"))
-    expect run.exit_code == 2 and run.stdout == "" and Peers.reads == 0
-    expect run.stderr.contains("too few arguments for RULES SAMPLES")
-  })
-}
-
-test "an export prints nothing if the list can't be read or understood" {
-  with_firewall(() => {
-    Peers.read_errors[0] = each(FakeResponse { status: 401 }, FakeResponse { body: "[]" })
-    run = run_command("--export")
-    expect run.exit_code == 3 and run.stdout == ""
-  })
-}
-
-test "an export's read is tried six times" {
-  with_firewall(() => {
-    (failures, exit_code) = each((5, 0), (6, 3))
-    for number in 0..failures { Peers.read_errors[number] = FakeResponse { status: 500 } }
-    run = run_command("--export")
-    expect run.exit_code == exit_code and run.stdout.is_empty() == (exit_code == 3)
-  })
-}
-
-test "an export that can't be written is a failure" {
-  with_firewall(() => {
-    process = start_command("--export")
-    process.close_output()
-    expect process.wait_for_exit(1m) == 3 and process.stderr().contains("output was lost")
-  })
-}
-
-test "an export needs FIREWALL_URL" {
-  without_firewall(() => {
-    run = run_command("--export")
-    expect run.exit_code == 2 and run.stdout == "" and run.stderr.contains("FIREWALL_URL")
   })
 }
 
