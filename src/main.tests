@@ -3,8 +3,8 @@ import json
 import tasks
 import time
 import server/scenarios {
-  Behavior, CommandResult, FakeResponse, Peers, peer_address, run_command, set_peer,
-  set_peer_behavior, start_command, wait, write_file,
+  CommandResult, FakeResponse, Peers, peer_address, run_command, set_peer, start_command, wait,
+  write_file,
 }
 import ./examples { SmallRule, rule, small_rules, to_port }
 import ./policy { Rule, Sample, treatment }
@@ -66,7 +66,7 @@ fn with_base(story: fn()) {
 // ## Running the command
 
 // Most tests have no ETags, since If-Match would hide a step that's sent at the wrong time.
-fn command(options: Str = "") -> Text {
+pub fn command(options: Str = "") -> Text {
   consent = if Peers.etags == :strong { "" } else { "--allow-no-etag" }
   "rules.json samples.json {consent} {options}"
 }
@@ -113,25 +113,6 @@ test "if no safe plan is found, nothing is changed" {
   })
 }
 
-test "a read is tried six times" {
-  with_firewall(() => {
-    (failures, exit_code) = each((5, 0), (6, 3))
-    for number in 0..failures { Peers.read_errors[number] = FakeResponse { status: 500 } }
-    expect reorder().exit_code == exit_code
-  })
-}
-
-test "a list that can't be read or understood is left alone" {
-  with_firewall(() => {
-    set_peer("firewall", each(:status(401), :status(500), :down, :stall))
-    run = reorder()
-    expect run.exit_code == 3 and run.stdout == "" and run.stderr.contains("can't read the list")
-
-    set_peer_behavior("firewall", Behavior { body: `{"default":"deny","rules":[],"next":"/2"}` })
-    expect reorder().exit_code == 3 and Peers.rules == old_rules()
-  })
-}
-
 // ## Changing the list
 
 test "it takes the steps that it prints, and a second run has nothing to do" {
@@ -171,61 +152,6 @@ test "a refused step stops the run, which says whether anything had changed" {
 
 // ## Lost replies
 
-test "a step whose reply is lost isn't taken twice" {
-  with_firewall(() => {
-    lost = each(0..6)
-    Peers.mishaps[lost] = :lose_reply
-    run = reorder()
-    expect run.exit_code == 0 and Peers.changes == planned_changes and Peers.writes == 6
-    expect run.stdout.contains("Rereading the list for up to 60s.")
-    expect run.stdout.contains("The step took effect. Replanned, with {5 - lost} step")
-  })
-}
-
-test "a step that never arrived, or came at a bad time, is printed and sent again" {
-  with_firewall(() => {
-    Peers.mishaps[2] = :answer_only(FakeResponse { status: each(0, 408, 409, 412, 429, 500, 503) })
-    run = reorder()
-    expect run.exit_code == 0 and Peers.changes == planned_changes
-    expect run.stdout.contains("didn't take effect. Replanned, with 4 steps to go.\nremove 5 ftp")
-    expect run.stdout.count("remove 5 ftp") == 2
-  })
-}
-
-test "a removal that lands late is waited for" {
-  with_firewall(() => {
-    (delay, options) = each((55s, ""), (4m, "--settle 5m"))
-    set_peer_behavior("firewall", Behavior { path: "/rules/5", response: :late(delay) })
-    expect reorder(options).exit_code == 0 and Peers.changes == planned_changes
-    expect Peers.writes == 6
-  })
-}
-
-test "a removal that's turned away by anything but a 4xx may still land, and isn't sent twice" {
-  with_firewall(() => {
-    Peers.rules = [ftp(), ssh(), web()]
-    Peers.kept = [:allow, :allow, :allow]
-    write_file("rules.json", json.encode([ssh(), web()]))
-    answer = retry_after(1, status: each(503, 500, 501, 502, 504, 507, 301, 302, 303, 307, 308))
-    Peers.mishaps[0] = :answer_then_land(answer, each(2s, 0s, 5s))
-
-    run = reorder("--settle 5s")
-    wait(5s)
-    Peers.land_late_write()
-    expect run.exit_code == 0 and Peers.rules == [ssh(), web()] and Peers.writes == 1
-  })
-}
-
-test "after a 503 whose step landed, a refusal doesn't say that nothing was changed" {
-  with_firewall(() => {
-    Peers.mishaps[0] = :answer_then_land(retry_after(1, status: 503), 0s)
-    Peers.refused_name = "dns"
-    run = reorder()
-    expect run.exit_code == 4 and run.stderr.contains("The list may be partly changed.")
-    expect Peers.changes == planned_changes[..1]
-  })
-}
-
 test "it waits as long as the firewall asks, and says so" {
   with_firewall(() => {
     Peers.mishaps[0] = each(
@@ -237,122 +163,6 @@ test "it waits as long as the firewall asks, and says so" {
     run = reorder()
     expect run.exit_code == 0 and Clock.now() - began >= 90s
     expect run.stdout.contains("Rereading the list in {90s}")
-  })
-}
-
-test "a step that's accepted but never shows isn't sent again" {
-  with_firewall(() => {
-    Peers.mishaps[2] = :answer_only(FakeResponse { status: 202 })
-    run = reorder()
-    expect run.exit_code == 4 and run.stderr.contains("accepted the step") and Peers.writes == 3
-  })
-}
-
-test "a step that keeps failing is given up" {
-  with_firewall(() => {
-    (status, exit_code) = each((500, 4), (429, 3))
-    for write in 0..20 { Peers.mishaps[write] = :answer_only(FakeResponse { status }) }
-    run = reorder()
-    expect run.exit_code == exit_code and run.stderr.contains("10 tries") and Peers.writes == 10
-  })
-}
-
-test "each step has ten tries of its own" {
-  with_firewall(() => {
-    for write in 0..20 {
-      if write % 10 != 9 {
-        Peers.mishaps[write] = :answer_only(FakeResponse { status: 429 })
-      }
-    }
-
-    expect reorder().exit_code == 0 and Peers.changes == planned_changes
-  })
-}
-
-test "if the list can't be reread, the run waits out its last call and stops" {
-  with_firewall(() => {
-    Peers.mishaps[2] = :answer_only(FakeResponse { status: 0 })
-    process = start_command(command())
-    wait(5s)
-    set_peer("firewall", :status(401))
-    expect process.wait_for_exit(50s) is none
-    expect process.wait_for_exit(1m) == 4 and Peers.writes == 3
-  })
-}
-
-test "whatever fails, each step is taken once, and a second run finishes the job" {
-  with_firewall(() => {
-    first = simulate(() => reorder())
-    if first.exit_code == 0 { expect Peers.rules == new_rules() }
-    if first.stderr.contains("Nothing was changed") { expect Peers.changes.is_empty() }
-
-    wait(60s)  // A run that was killed may have left a call on its way.
-    expect Peers.changes.all(change => first.stdout.contains(change))
-    expect reorder().exit_code == 0 and Peers.changes == planned_changes
-  })
-}
-
-test "it gets through a firewall that often fails" {
-  with_firewall(() => {
-    set_peer("firewall", :flaky(30))
-    first = simulate(only: [], () => reorder())
-    if first.exit_code == 0 { expect Peers.rules == new_rules() }
-    expect Peers.changes.all(change => first.stdout.contains(change))
-
-    set_peer("firewall", :ok)
-    expect reorder().exit_code == 0 and Peers.changes == planned_changes
-  })
-}
-
-test "whatever the replies, each step is taken once, and the exit code is true" (fates: Fates) {
-  with_firewall(() => {
-    arrange(fates)
-    run = reorder("--settle 5s")
-    wait(5s)
-    Peers.land_late_write()
-
-    met = fates.first_items(Peers.writes)
-    not_taken = met.count(fate => fate is :busy | :forbidden | :dropped(_))
-    expect Peers.changes == planned_changes[..Peers.writes - not_taken]
-    if met.has(:forbidden) {
-      expect run.exit_code == if met.all(fate => fate is :busy | :forbidden) { 3 } else { 4 }
-    } else {
-      expect run.exit_code == 0 and Peers.rules == new_rules()
-    }
-  })
-}
-
-// ## Lost output
-
-test "a closed pipe doesn't end the run while a step may still land" {
-  with_firewall(() => {
-    set_peer_behavior("firewall", Behavior { path: "/rules/5", response: :stall })
-    process = start_command(command())
-    wait(1s)
-    process.close_output()
-    expect process.wait_for_exit(1m) is none
-    expect process.wait_for_exit(1m) == 4
-  })
-}
-
-test "once its output is lost it sends no step, and the exit code is true" {
-  with_firewall(() => {
-    last = each(0..6)
-    Peers.mishaps[last] = :answer_then_land(FakeResponse { status: 504 }, 5s)
-    process = start_command(command())
-    wait(2s)
-    process.close_output()
-    expect process.wait_for_exit(1m) == if last == 5 { 0 } else { 4 }
-    expect Peers.changes == planned_changes[..last + 1]
-  })
-}
-
-test "a plan that can't be printed is a failure, even in a dry run" {
-  with_firewall(() => {
-    process = start_command(command(each("", "--dry-run")))
-    process.close_output()
-    expect process.wait_for_exit(1m) == 3 and Peers.writes == 0
-    expect process.stderr().contains("output was lost")
   })
 }
 
@@ -656,20 +466,6 @@ test "whatever a step's reply, a reread's wait of over a minute is announced as 
   })
 }
 
-test "a firewall that keeps refusing reads ends the run, once the settle time is up" {
-  with_firewall(() => {
-    seconds = each(0, 1, 120)
-    for number in 1..1000 {
-      Peers.read_errors[number] = retry_after(seconds, status: 429)
-    }
-
-    process = start_command(command())
-    expect process.wait_for_exit(59s) is none
-    expect process.wait_for_exit(12m) == 4 and Peers.writes == 1
-    expect process.stderr().contains("can't read the list")
-  })
-}
-
 test "a long Retry-After on the first read ends the run at once" {
   with_firewall(() => {
     Peers.read_errors[0] = retry_after(120, status: 429)
@@ -694,21 +490,6 @@ test "a Retry-After of over a day is waited out in full" {
     }
 
     expect start_command(command()).wait_for_exit(60h) == 0
-  })
-}
-
-test "the read that judges a step is tried six times, unless that's no use" {
-  with_firewall(() => {
-    (error, failures, exit_code) = each(
-      (FakeResponse { status: 500 }, 5, 0),
-      (FakeResponse { status: 500 }, 6, 3),
-      (retry_after(120, status: 429), 5, 0),
-      (retry_after(120, status: 429), 6, 3),
-      (FakeResponse { status: 401 }, 1, 3),
-    )
-    Peers.mishaps[0] = :answer_only(FakeResponse { status: 412 })
-    for number in 1..=failures { Peers.read_errors[number] = error }
-    expect start_command(command()).wait_for_exit(11m) == exit_code
   })
 }
 
