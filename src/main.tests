@@ -2,14 +2,14 @@
 // file sets up such a run and tests the plain cases. Each other subject has a file in tests/.
 import json
 import server/scenarios {
-  CommandResult, FakeResponse, Peers, peer_address, run_command, start_command, write_file,
+  CommandResult, FakeResponse, Peers, peer_address, run_command, start_command, wait, write_file,
 }
 import ./examples { rule, to_port }
 import ./policy { Rule }
 import ./tests/fake_firewall { Etags, FakeFirewall }
 import ./tests/lists {
-  admin, after_move, before_move, block, ftp, new_rules, old_rules, open_ssh, open_web, plan_text,
-  planned_changes, samples, ssh, web,
+  admin, after_move, before_move, block, ftp, halfway_through_move, new_rules, old_rules, open_ssh,
+  open_web, plan_text, planned_changes, samples, ssh, web,
 }
 import ./tests/messages { done_text, refusal, room_text }
 
@@ -59,7 +59,7 @@ pub fn with_base(story: fn()) {
 
 // Most tests have no ETags, since If-Match would hide a step that's sent at the wrong time.
 pub fn command(options: Str = "") -> Text {
-  consent = if Peers.etags == :strong { "" } else { "--allow-no-etag" }
+  consent = if Peers.etags.is_strong() { "" } else { "--allow-no-etag" }
   "rules.json samples.json {consent} {options}"
 }
 
@@ -161,5 +161,24 @@ test "a refused step stops the run, which says whether anything had changed" {
 
     Peers.refused_name = none
     expect reorder().exit_code == 0 and Peers.changes == planned_changes
+  })
+}
+
+test "a limit that's lowered stops the run at an insertion, and a rerun plans for the new one" {
+  with_move(() => {
+    Peers.max_rules = 4
+    for write in 2..12 {
+      Peers.mishaps[write] = :answer_only(FakeResponse { status: 409 })
+    }
+
+    process = start_command(command())
+    wait(500ms)
+    Peers.max_rules = 3
+    expect process.wait_for_exit(1m) == 4 and Peers.writes == 12
+    expect Peers.rules == halfway_through_move()
+
+    rerun = reorder()
+    expect rerun.exit_code == 0 and rerun.stdout.starts_with("Planned 2 steps.\n" + room_text)
+    expect Peers.rules == after_move()
   })
 }

@@ -5,10 +5,11 @@ import server/scenarios {
   CommandResult, FakeResponse, Peers, run_command, set_peer, wait, write_file,
 }
 import ../examples { rule }
-import ../main { reorder, start_from_ftp_ssh_web, with_firewall }
+import ../main { reorder, start_from_ftp_ssh_web, with_firewall, with_move }
 import ./fake_firewall { Edit, FakeFirewall }
 import ./lists {
-  block, dns, ftp, new_rules, old_rules, open_ssh, open_web, planned_changes, ssh, web,
+  block, dns, ftp, move_changes, new_rules, old_rules, open_ssh, open_web, planned_changes, ssh,
+  web,
 }
 import ./messages { no_etag_text, refusal }
 
@@ -42,6 +43,15 @@ test "with ETags, two people can run it at once" {
 
     set_peer("firewall", :ok)
     expect reorder().exit_code == 0 and Peers.changes == planned_changes
+  })
+}
+
+// The fake refuses an If-Match that isn't its ETag, byte for byte.
+test "an ETag with no quotes is strong, and is sent back just as it came" {
+  with_move(() => {
+    Peers.etags = :unquoted
+    expect run_command("rules.json samples.json").exit_code == 0
+    expect Peers.changes == move_changes and Peers.writes == 4 and Peers.unguarded_writes == 0
   })
 }
 

@@ -33,7 +33,10 @@ pub shared type FakeFirewall {
 }
 
 pub type Write = insert(position: Int, body: Text) | remove(position: Int)
-pub type Etags = absent | weak | lowercase_weak | blank | star | strong
+
+pub type Etags = absent | weak | lowercase_weak | blank | star | strong | unquoted
+
+pub fn Etags.is_strong(self) -> Bool { self is :strong | :unquoted }
 
 // Someone else replaces the rules, puts one on top, changes the default, or does several of those.
 pub data Edit { rules: List<Rule>? = none, on_top: Rule? = none, default: Action? = none }
@@ -80,7 +83,7 @@ fn FakeFirewall.answer(edit self, request: PeerRequest) -> FakeResponse {
   if request.header("if-match") is none { @unguarded_writes += 1 }
   if mishap is some(:answer_only(answer)) { return answer }
   if mishap is some(:edit_before(outside)) { @make_edit(outside) }
-  if request.header("if-match") is some(etag) and (@etags != :strong or etag != @etag()) {
+  if request.header("if-match") is some(etag) and (not @etags.is_strong() or etag != @etag()) {
     return FakeResponse { status: 412 }
   }
 
@@ -124,7 +127,10 @@ pub fn FakeFirewall.make_edit(edit self, outside: Edit) {
   @outside_edits += 1
 }
 
-fn FakeFirewall.etag(self) -> Text { "\"{@changes.size}-{@rules.size}-{@outside_edits}\"" }
+fn FakeFirewall.etag(self) -> Text {
+  version = "{@changes.size}-{@rules.size}-{@outside_edits}"
+  if @etags is :unquoted { version } else { "\"{version}\"" }
+}
 
 fn FakeFirewall.listing(self, etags: Etags) -> FakeResponse {
   limit = if @max_rules is some(n) { ",\"max_rules\":{n}" } else { "" }
@@ -135,7 +141,7 @@ fn FakeFirewall.listing(self, etags: Etags) -> FakeResponse {
       :lowercase_weak => [("etag", "w/{@etag()}")]
       :blank => [("etag", "")]
       :star => [("etag", "*")]
-      :strong => [("etag", @etag())]
+      :strong | :unquoted => [("etag", @etag())]
     },
     body: "\{\"default\":\"{@default.name}\",\"rules\":{json.encode(@rules)}{limit}\}",
   }

@@ -4,7 +4,7 @@ import server/scenarios { Peers, run_command, write_file }
 import ../examples { rule, sample }
 import ../main { reorder, with_firewall, without_firewall }
 import ./fake_firewall { FakeFirewall }
-import ./lists { new_rules, old_rules, samples, ssh, web }
+import ./lists { admin, new_rules, old_rules, samples, ssh, web }
 import ./messages { refusal }
 
 with scenarios, Peers = FakeFirewall { rules: old_rules() }
@@ -33,6 +33,24 @@ test "a field that isn't known, or no time to settle, is refused" {
     write_file(file, text.replace(`"name"`, `"enabled":false,"name"`))
     reason = "\"{file}\": \"[0]\": line 1: the name at column 3 isn't allowed here"
     expect reorder() == refusal(2, reason)
+  })
+}
+
+test "a rule, a sample or an option that makes no sense is refused with no firewall" {
+  without_firewall(() => {
+    rules = json.encode([ssh(), rule("lan allow tcp 10.0.0.0/8 any 443")])
+    sampled = json.encode([admin()])
+    (file, text, options, complaint) = each(
+      ("rules.json", rules.replace("10.0.0.0/8", "10.1.2.3/8"), "", "[1].source"),
+      ("rules.json", rules.replace("tcp", "icmp"), "", "icmp has no ports"),
+      ("samples.json", sampled.replace(`,"port":22`, ""), "", "need a port"),
+      ("rules.json", rules, "--settle 0s", "--settle"),
+    )
+    write_file("rules.json", rules)
+    write_file("samples.json", sampled)
+    write_file(file, text)
+    run = run_command("rules.json samples.json {options}")
+    expect run.exit_code == 2 and run.stdout == "" and run.stderr.contains(complaint)
   })
 }
 

@@ -114,6 +114,19 @@ test "a colleague's block that stops the run is printed, and stays once it's put
   })
 }
 
+test "a block that a colleague lifts from a sample is reported, and isn't put back" {
+  with_move(() => {
+    Peers.rules.insert(0, admin_block())
+    Peers.kept = [:deny]
+    write_file("rules.json", json.encode([admin_block()] + after_move()))
+    Peers.mishaps[1] = :edit_before(Edit { rules: [web_copy()] + before_move() })
+    run = reorder()
+    expect run.exit_code == 4 and Peers.writes == 2
+    expect differences_in(run) == ["Removed incident: deny any from 203.0.113.7/32 to any\n"]
+    expect run.stderr.contains("Sample admin changed from deny to allow.")
+  })
+}
+
 type Meddling = block_admin | add_rule | revoke_ssh | revoke_ftp | edit_web | reverse_all
 
 fn meddle(edit rules: List<Rule>, meddling: Meddling) {
@@ -211,7 +224,7 @@ test "once it has read a different list, it never says that nothing was changed"
 
 // ## With a base, any edit that's off the plan stops the run
 
-fn left_plan_text(changed: Str = "the list") -> Text {
+fn fresh_export_text(changed: Str = "the list") -> Text {
   "reorder: someone else changed {changed}. The list may be partly changed. "
     + "Take a fresh export with --export.\n"
 }
@@ -220,7 +233,7 @@ test "a colleague's rule stops the run, and a fresh export lets another keep it"
   with_base(() => {
     Peers.mishaps[1] = :edit_before(Edit { on_top: incident() })
     run = reorder_from_base()
-    expect run.exit_code == 4 and run.stderr == left_plan_text()
+    expect run.exit_code == 4 and run.stderr == fresh_export_text()
     expect run.stdout.ends_with(incident_line) and differences_in(run) == [incident_line]
     expect Peers.rules == [incident(), web_copy(), ftp(), open_ssh(), open_web()]
     expect reorder_from_base().exit_code == 5 and Peers.writes == 2
@@ -245,7 +258,7 @@ test "whether or not the step was taken, only the colleague's rule is printed, a
     }
 
     run = reorder_from_base()
-    expect run.exit_code == 4 and run.stderr == left_plan_text()
+    expect run.exit_code == 4 and run.stderr == fresh_export_text()
     expect differences_in(run) == [incident_line] and Peers.writes == step + 1
     expect Peers.rules == [incident()] + lists_on_plan()[if is_taken { step + 1 } else { step }]
   })
@@ -267,7 +280,7 @@ test "if only the step's own rule differs, the error names it" {
     })
 
     run = reorder_from_base()
-    expect run.exit_code == 4 and run.stderr == left_plan_text("rule web")
+    expect run.exit_code == 4 and run.stderr == fresh_export_text("rule web")
     expect differences_in(run).is_empty() and Peers.writes == 2
   })
 }
@@ -332,5 +345,14 @@ test "a change of the default action stops a run that has a base too" {
     Peers.mishaps[1] = :edit_after(Edit { default: :allow })
     run = reorder_from_base()
     expect run.exit_code == 4 and run.stderr.contains("default action") and Peers.writes == 2
+  })
+}
+
+test "with a base, an edit that comes with a new default action is reported as an edit" {
+  with_base(() => {
+    Peers.mishaps[1] = :edit_before(Edit { on_top: incident(), default: :allow })
+    run = reorder_from_base()
+    expect run.exit_code == 4 and Peers.writes == 2
+    expect differences_in(run) == [incident_line] and run.stderr == fresh_export_text()
   })
 }
