@@ -9,6 +9,7 @@ import io
 import ./deadline { Deadline, TimeUp }
 import ./differences
 import ./export
+import ./failure { Failure, says_nothing_changed }
 import ./firewall { Firewall, Listing }
 import ./inputs
 import ./output
@@ -53,26 +54,6 @@ Options is cli.Cli {
   base as "--base BASE",
   settle as "--settle TIME",
   time_limit as "--time-limit TIME"
-}
-
-table Cause | exit_code: u8 | outcome: LogLine {
-  no_plan   | 1             | "Nothing was changed."
-  bad_input | 2             | "Nothing was changed."
-  unchanged | 3             | "Nothing was changed."
-  partway   | 4             | "The list may be partly changed. Run the command again to finish."
-  left_plan | 4             | "The list may be partly changed. Take a fresh export with --export."
-  edited    | 4             | "The list may be partly changed. Running again will undo the edit unless it's first put into RULES."
-  off_plan  | 5             | "Nothing was changed."
-}
-
-type Failure { cause: Cause, reason: LogLine }
-
-fn cause_of(stop: runner.Stopped, has_base: Bool) -> Cause {
-  if stop.is_edited {
-    return if has_base { :left_plan } else { :edited }
-  }
-
-  if stop.may_have_changed { :partway } else { :unchanged }
 }
 
 fn why_no_plan(goal: Goal) -> LogLine {
@@ -121,7 +102,7 @@ fn remaining_plan(goal: Goal, live: [Rule]) -> Plan {
 
   output.note_differences(differences.describe(goal.original, live))
   fail Failure {
-    cause: :off_plan,
+    cause: :started_off_plan,
     reason: "the firewall's list isn't the base or on the plan from it, so take a fresh export",
   }
 }
@@ -191,8 +172,7 @@ fn run(rules_file: Path, samples_file: Path, options: Options) {
       and limit <= start.rules.size + rules.size
   }
 
-  // Every cause but these three is reported with "Nothing was changed".
-  claim if fails Failure(failure) and failure.cause is not :partway | :left_plan | :edited {
+  claim if fails Failure(failure) and says_nothing_changed(failure.cause) {
     Firewall.change never called
       or any Firewall.read(_, _, _) returned start { runner.shows_no_change(start) }
   }
@@ -215,15 +195,18 @@ fn run(rules_file: Path, samples_file: Path, options: Options) {
       firewall.from_env(),
     )
   }) catch e {
-    fail Failure { cause: if e is TimeUp(_) { :unchanged } else { :bad_input }, reason: "{e}" }
+    fail Failure {
+      cause: if e is TimeUp(_) { :stopped_unchanged } else { :bad_input },
+      reason: "{e}",
+    }
   }
 
   live = api.read(firewall.max_tries_per_read, deadline) catch e {
     if deadline.reason_to_stop(e.wait) is some(up) {
-      fail Failure { cause: :unchanged, reason: "{up}" }
+      fail Failure { cause: :stopped_unchanged, reason: "{up}" }
     }
 
-    fail Failure { cause: :unchanged, reason: "{e}" }
+    fail Failure { cause: :stopped_unchanged, reason: "{e}" }
   }
 
   goal = Goal {
@@ -244,8 +227,8 @@ fn run(rules_file: Path, samples_file: Path, options: Options) {
       deadline.limit_io(() => print_plan(goal, plan, live, options))
     }
   } catch e {
-    TimeUp(up) = e else fail Failure { cause: :unchanged, reason: "{e}" }
-    fail Failure { cause: :unchanged, reason: up.with_steps_left(plan.steps.size) }
+    TimeUp(up) = e else fail Failure { cause: :stopped_unchanged, reason: "{e}" }
+    fail Failure { cause: :stopped_unchanged, reason: up.with_steps_left(plan.steps.size) }
   }
 
   if options.dry_run { return }
@@ -260,9 +243,7 @@ fn run(rules_file: Path, samples_file: Path, options: Options) {
     options.allow_no_etag,
     keep_to_plan: base is not none,
     deadline,
-  ) catch e {
-    fail Failure { cause: cause_of(e, has_base: base is not none), reason: e.reason }
-  }
+  )
 
   deadline.limit_note(() => output.note("The firewall's list matches the file."))
 }
@@ -277,7 +258,7 @@ fn export_list() {
 
   api = firewall.from_env() catch e { fail Failure { cause: :bad_input, reason: "{e}" } }
   export.print(api.read(firewall.max_tries_per_read, Deadline {}).rules) catch e {
-    fail Failure { cause: :unchanged, reason: "{e}" }
+    fail Failure { cause: :stopped_unchanged, reason: "{e}" }
   }
 }
 

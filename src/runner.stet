@@ -6,6 +6,7 @@ import error
 import tasks
 import ./deadline { Deadline, TimeUp }
 import ./differences
+import ./failure { Failure, says_nothing_changed }
 import ./firewall { Firewall, Listing, Outcome, longest_call, max_tries_per_read }
 import ./output
 import ./planner
@@ -29,9 +30,6 @@ const time_for_last_read = 1s
 const timer_slack = 10ms
 
 const no_etag_reason: LogLine = "the firewall sent no strong ETag, so a step needs --allow-no-etag"
-
-// `is_edited` means that it stopped at someone else's change to the rules.
-pub data Stopped { reason: LogLine, may_have_changed: Bool, is_edited: Bool = false }
 
 type Setbacks { failed_tries: Int = 0, outside_edits: Int = 0 }
 
@@ -153,7 +151,7 @@ pub fn carry_out(
   }
 
   // It only says that nothing was changed if both the replies and the lists that it read say so.
-  claim if fails Stopped(stop) and not stop.may_have_changed { shows_no_change(start) }
+  claim if fails Failure(failure) and says_nothing_changed(failure.cause) { shows_no_change(start) }
 
   var live = start, steps = copy planned, setbacks = Setbacks {}, may_have_changed = false
   while not steps.is_empty() {
@@ -168,17 +166,15 @@ pub fn carry_out(
     invariant may_have_changed or shows_no_change(start)
     invariant is_each_step_waited_for() and not is_wait_cut_short()
 
-    if not may_step_from(live, allow_no_etag) {
-      fail Stopped { reason: no_etag_reason, may_have_changed }
-    }
+    if not may_step_from(live, allow_no_etag) { fail stopped(no_etag_reason, may_have_changed) }
 
     step = steps[0]
     var expected = copy live.rules
     step.apply(edit expected)
 
     announce(goal, step, deadline) catch e {
-      TimeUp(up) = e else fail Stopped { reason: "{e}", may_have_changed }
-      fail Stopped { reason: up.with_steps_left(steps.size), may_have_changed }
+      TimeUp(up) = e else fail stopped("{e}", may_have_changed)
+      fail stopped(up.with_steps_left(steps.size), may_have_changed)
     }
 
     sent_at = now()
@@ -193,10 +189,10 @@ pub fn carry_out(
     } else {
       read_back(api, outcome, expected, settle, deadline, edit latest)
     }) catch e {
-      TimeUp(up) = e else fail Stopped { reason: "{e}", may_have_changed }
+      TimeUp(up) = e else fail stopped("{e}", may_have_changed)
       if latest is some(listing) and is_finished(goal, live, listing) { return }
       done = if outcome is :accepted and latest is none { 1 } else { 0 }
-      fail Stopped { reason: up.with_steps_left(steps.size - done), may_have_changed }
+      fail stopped(up.with_steps_left(steps.size - done), may_have_changed)
     }
 
     if seen.rules != start.rules { may_have_changed = true }
@@ -206,7 +202,9 @@ pub fn carry_out(
     var overtaken: Size? = none
     if keep_to_plan and is_edited {
       overtaken = progress.steps_done(live.rules, steps, seen.rules)
-      if overtaken is none { fail report_edit(step, live.rules, seen.rules) }
+      if overtaken is none {
+        fail Failure { cause: :edited_with_base, reason: report_edit(step, live.rules, seen.rules) }
+      }
     }
 
     {
@@ -245,17 +243,22 @@ pub fn carry_out(
       live = seen
     } catch e {
       TimeUp(up) = e else {
-        if keep_to_plan or not is_edited { fail Stopped { reason: "{e}", may_have_changed } }
+        if keep_to_plan or not is_edited { fail stopped("{e}", may_have_changed) }
 
         // Nothing will keep the next run from undoing this edit, so the user has to hear of it.
-        stop = report_edit(step, live.rules, seen.rules)
-        fail Stopped { ..stop, reason: "{stop.reason}, and {e}{disturbed_sample(goal, seen)}" }
+        found = report_edit(step, live.rules, seen.rules)
+        reason: LogLine = "{found}, and {e}{disturbed_sample(goal, seen)}"
+        fail Failure { cause: :edited_without_base, reason }
       }
 
       if steps.is_empty() { return }
-      fail Stopped { reason: up.with_steps_left(steps.size), may_have_changed }
+      fail stopped(up.with_steps_left(steps.size), may_have_changed)
     }
   }
+}
+
+fn stopped(reason: LogLine, may_have_changed: Bool) -> Failure {
+  Failure { cause: if may_have_changed { :stopped_partway } else { :stopped_unchanged }, reason }
 }
 
 // Someone else may finish the job while a step from `before` is waited for. Only an ETag rules out
@@ -272,9 +275,7 @@ fn announce(goal: Goal, step: Step, deadline: Deadline) {
 }
 
 // The step's own rule is left out, since the step may or may not have been taken.
-fn report_edit(step: Step, before: [Rule], after: [Rule]) -> Stopped {
-  claim result.may_have_changed
-
+fn report_edit(step: Step, before: [Rule], after: [Rule]) -> LogLine {
   name = step.rule.name
   lines = differences.describe(
     before.filter(rule => rule.name != name),
@@ -283,7 +284,7 @@ fn report_edit(step: Step, before: [Rule], after: [Rule]) -> Stopped {
   output.note_differences(lines)
 
   changed: LogLine = if lines.is_empty() { "rule {name}" } else { "the list" }
-  Stopped { reason: "someone else changed {changed}", may_have_changed: true, is_edited: true }
+  "someone else changed {changed}"
 }
 
 // A sentence to add to an error, if `seen` has changed a protected sample's treatment.
