@@ -16,6 +16,7 @@ import ./output
 import ./planner { Plan }
 import ./policy { Rule, has_unique_names }
 import ./progress { is_next_step, is_on_plan, is_rest_of, list_after }
+import ./rereading { is_latest_list }
 import ./runner
 import ./safety { Goal, is_harmless_plan, is_safe_plan }
 
@@ -180,7 +181,7 @@ fn run(rules_file: Path, samples_file: Path, options: Options) {
   claim if succeeds and not options.dry_run {
     (last Firewall.read returned seen and inputs.read_rules returned seen.rules)
       or (options.time_limit is not none
-        and any inputs.read_rules(_) returned rules { runner.is_latest_list(rules) })
+        and any inputs.read_rules(_) returned rules { is_latest_list(rules) })
   }
 
   // Any other way to print can lose a line unnoticed, or end the run while a step is on its way.
@@ -245,7 +246,7 @@ fn run(rules_file: Path, samples_file: Path, options: Options) {
     deadline,
   )
 
-  deadline.limit_note(() => output.note("The firewall's list matches the file."))
+  output.note_by(deadline, "The firewall's list matches the file.")
 }
 
 fn export_list() {

@@ -1,6 +1,7 @@
 // The lines that a run prints.
 import error
 import io
+import ./deadline { Deadline }
 import ./layout
 import ./planner { Plan }
 import ./policy { printable, treatment }
@@ -16,6 +17,9 @@ pub fn print(line: Str) {
 pub fn note(line: Str) {
   print(line) catch _ {}
 }
+
+// The same, but it doesn't wait for a slow reader much past the deadline.
+pub fn note_by(deadline: Deadline, line: Str) { deadline.limit_note(() => note(line)) }
 
 // Positions count from 1, as the firewall's do.
 pub fn print_step(goal: Goal, step: Step) {
@@ -46,8 +50,8 @@ pub fn warn_short_of_room() {
   print("The firewall is short of room, so only the samples are protected on the way.")
 }
 
-pub fn print_replan(finding: Str, steps: [Step]) {
-  note("{finding}. Replanned, with {steps.size.with_noun("step", "steps")} to go.")
+pub fn note_replan(deadline: Deadline, finding: Str, steps: [Step]) {
+  note_by(deadline, "{finding}. Replanned, with {steps.size.with_noun("step", "steps")} to go.")
 }
 
 pub fn print_new_plan(plan: Plan) {

@@ -1,29 +1,26 @@
 // Takes a plan's steps on the live firewall. It reads the list back after each one, and replans
 // whenever a reply is lost or the list isn't what it expected. A run that has a base makes no new
 // plan, and stops at a list that's off its own.
-import backoff
 import error
 import tasks
 import ./deadline { Deadline, TimeUp }
 import ./differences
 import ./failure { Failure, says_nothing_changed }
-import ./firewall { Firewall, Listing, Outcome, longest_call, max_tries_per_read }
+import ./firewall { Firewall, Listing, Outcome, longest_call }
 import ./output
 import ./planner
 import ./policy { Rule, has_unique_names, treatment }
 import ./progress { is_next_step, is_rest_of }
+import ./rereading { is_latest_list, read_back }
 import ./safety {
   Goal, Step, after_step, fits, is_harmless, is_harmless_plan, is_safe, is_safe_plan,
 }
+import ./waiting { has_waited, now, sleep_until }
 
 // These keep a run from going on forever, with a broken firewall or against another editor.
 const max_tries_per_step = 10
 const max_outside_edits = 10
 
-const usual_wait = 1s
-const first_pause = 250ms
-const longest_pause = 15s
-const longest_silent_wait = 1m
 const time_for_last_read = 1s
 
 // A call that ends this near the time limit counts as cut off, in case its timer was early.
@@ -40,7 +37,7 @@ pub spec fn shows_no_change(start: Listing) -> Bool {
 }
 
 spec fn is_each_step_waited_for() -> Bool {
-  read_when_settled.calls.size
+  rereading.read_when_settled.calls.size
     == Firewall.change.calls.count(call => call.result is some(:accepted | :unknown(_, _)))
 }
 
@@ -49,16 +46,6 @@ spec fn is_wait_cut_short() -> Bool { read_back failed TimeUp(_) }
 // A time limit may add to the settle time, but never takes from it.
 spec fn is_settle_time(time: Duration, settle: Duration, deadline: Deadline) -> Bool {
   if deadline.at is none { time == settle } else { time >= settle }
-}
-
-// The last read that didn't fail had these rules.
-pub spec fn is_latest_list(rules: [Rule]) -> Bool {
-  has_read(rules)
-    and after Firewall.read(_, _, _) returned seen { seen.rules == rules or has_read(rules) }
-}
-
-spec fn has_read(rules: [Rule]) -> Bool {
-  any Firewall.read(_, _, _) returned seen { seen.rules == rules }
 }
 
 // With no ETag, nothing stops a position from shifting between the read and the step.
@@ -133,7 +120,7 @@ pub fn carry_out(
     is_settle_time(time, settle, deadline)
   }
 
-  claim before read_when_settled(_, expected, time, _, _) {
+  claim before rereading.read_when_settled(_, expected, time, _, _) {
     is_settle_time(time, settle, deadline)
       and last Firewall.change(_, seen, step, _) returned _
       and expected == after_step(seen.rules, step)
@@ -221,16 +208,16 @@ pub fn carry_out(
       if seen.rules == expected {
         _ = steps.remove(0)
         setbacks.failed_tries = 0
-        if outcome is not :accepted { note_replan("The step took effect", steps, deadline) }
+        if outcome is not :accepted { output.note_replan(deadline, "The step took effect", steps) }
       } else if seen.rules == live.rules {
         setbacks.count_failed_try()
-        note_replan("The step didn't take effect", steps, deadline)
+        output.note_replan(deadline, "The step didn't take effect", steps)
       } else if overtaken is some(done) {
         proof progress.rest_is_as_safe(goal, live.rules, steps, done)
         proof progress.goes_on(start.rules, planned, live.rules, steps, done)
         steps.remove_range(0, done)
         setbacks.failed_tries = 0
-        note_replan("The list is further along the plan", steps, deadline)
+        output.note_replan(deadline, "The list is further along the plan", steps)
       } else {
         setbacks.count_outside_edit()
         plan =
@@ -344,152 +331,7 @@ fn note_overtime(settled_at: MonotonicTime, deadline: Deadline) {
   left = (settled_at - Clock.monotonic()).round_up(100ms)
   if left <= 0s { return }
   action = "the run waits up to {left} more, despite --time-limit"
-  note("The step has no ETag and may still land, so {action}.", deadline)
-}
-
-// Returns the list once the last call can no longer change it. Until then, `latest` is the last
-// list that it has read.
-fn read_back(
-  api: Firewall,
-  outcome: Outcome,
-  expected: [Rule],
-  settle: Duration,
-  deadline: Deadline,
-  edit latest: Listing?,
-) -> Listing {
-  claim if succeeds { last Firewall.read returned result }
-  claim if fails TimeUp(_) { deadline.at is not none }
-  claim if fails TimeUp(_) and old latest is none and latest is some(listing) {
-    is_latest_list(listing.rules)
-  }
-
-  // No read is made until the waits that the step's reply and the earlier reads asked for are over.
-  claim before Firewall.read(_, tries, _) { tries == 1 and is_each_wait_over() }
-  claim before Firewall.read(_, _, _) {
-    if outcome is :unknown(_, wait) | :not_now(_, some(wait)) { has_slept(wait) }
-  }
-
-  match outcome {
-    :accepted => read_when_settled(api, expected, settle, deadline, edit latest)
-    :unknown(why, wait) => {
-      deadline.check(wait)
-      delay = if wait > 0s { " in {wait}," } else { "" }
-      note("The reply was lost ({why}). Rereading the list{delay} for up to {settle}.", deadline)
-      sleep(wait, deadline)
-      read_when_settled(api, expected, settle, deadline, edit latest)
-    }
-    :not_now(why, asked_wait) => {
-      deadline.check(asked_wait else 0s)
-      wait = asked_wait else usual_wait
-      note("The firewall didn't take the step ({why}). Rereading the list in {wait}.", deadline)
-      sleep(wait, deadline)
-      read_patiently(api, deadline)
-    }
-    :refused(why) => fail error.other("the firewall refused the step: {why}")
-  }
-}
-
-// A change that isn't in the list yet may still be on its way, and it would hit the wrong rule if
-// another went first. So this waits out the whole time unless it sees the change. It waits even if
-// the list can't be read, so that no change is still on its way when the user runs it again.
-fn read_when_settled(
-  api: Firewall,
-  expected: [Rule],
-  settle: Duration,
-  deadline: Deadline,
-  edit latest: Listing?,
-) -> Listing {
-  claim (succeeds and result.rules == expected) or has_waited(settle) or fails TimeUp(_)
-  claim if fails TimeUp(_) { deadline.at is not none }
-  claim if fails TimeUp(_) and old latest is none and latest is some(listing) {
-    is_latest_list(listing.rules)
-  }
-
-  settled_at = now() + settle
-  var pause = first_pause
-  while now() < settled_at {
-    invariant is_each_wait_over()
-    invariant if old latest is none and latest is some(listing) { is_latest_list(listing.rules) }
-
-    var asked_wait = 0s
-    seen: Listing? = api.read(tries: 1, deadline) catch e {
-      deadline.check(e.wait)
-      asked_wait = e.wait
-      none
-    }
-
-    if seen is some(listing) and listing.rules == expected { return listing }
-    if seen is not none { latest = seen }
-    wait_to_reread(max(asked_wait, min(pause, settled_at - now())), deadline)
-    pause = min(pause * 2, longest_pause)
-  }
-
-  read_patiently(api, deadline)
-}
-
-// Between tries, this waits for as long as the firewall asks.
-fn read_patiently(api: Firewall, deadline: Deadline) -> Listing {
-  claim every Firewall.read(_, _, _) returned seen { succeeds and seen == result }
-  claim if fails TimeUp(_) { deadline.at is not none }
-
-  var pauses = backoff.Backoff.new()
-  for _ in 1..max_tries_per_read {
-    invariant is_each_wait_over() and Firewall.read never returned _
-
-    return api.read(tries: 1, deadline) catch e {
-      deadline.check(e.wait)
-      if not e.is_worth_retrying { fail e }
-      wait_to_reread(max(e.wait, pauses.next_delay()), deadline)
-      continue
-    }
-  }
-
-  api.read(tries: 1, deadline) catch e {
-    deadline.check(e.wait)
-    fail e
-  }
-}
-
-fn wait_to_reread(wait: Duration, deadline: Deadline) {
-  if wait > longest_silent_wait {
-    note("The firewall asked to be left alone. Rereading the list in {wait}.", deadline)
-  }
-
-  sleep(wait, deadline)
-}
-
-fn note(line: Str, deadline: Deadline) { deadline.limit_note(() => output.note(line)) }
-
-fn note_replan(finding: Str, steps: [Step], deadline: Deadline) {
-  deadline.limit_note(() => output.print_replan(finding, steps))
-}
-
-// The HTTP client reads the clock too. This lets a claim speak of just the readings taken here.
-fn now() -> MonotonicTime { Clock.monotonic() }
-
-// A claim can't name tasks.sleep. Nothing cancels a run, so this only ends early by failing.
-fn sleep(time: Duration, deadline: Deadline) {
-  left = if deadline.at is none { time } else { deadline.left() }
-  _ = tasks.sleep(min(time, left))
-  if time > left { fail TimeUp {} }
-}
-
-fn sleep_until(time: MonotonicTime) {
-  claim succeeds and last now() returned ended and ended >= time
-
-  while now() < time { sleep(time - now(), Deadline {}) }
-}
-
-spec fn has_slept(wait: Duration) -> Bool {
-  any sleep(time, _) returned _ { time >= wait }
-}
-
-spec fn is_each_wait_over() -> Bool {
-  after Firewall.read(_, _, _) failed unread { has_slept(unread.wait) }
-}
-
-spec fn has_waited(time: Duration) -> Bool {
-  any now() returned began { last now() returned ended and ended >= began + time }
+  output.note_by(deadline, "The step has no ETag and may still land, so {action}.")
 }
 
 // This goes by the step's own rule, since someone else may have changed the others.
