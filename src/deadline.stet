@@ -1,16 +1,13 @@
-// The time by which a run has to stop.
+// A time at which waiting has to end. The one that --time-limit sets is always called `time_limit`.
+// Code that takes a `cutoff` may instead be given the later one that overtime.stet makes.
 import system
 import tasks
 
 // This lets a line be printed even when it's late, so long as something is reading it.
 const time_for_late_io = 250ms
 
-// With no time limit, `at` is none. The run may go on waiting until `overtime_until`, if that's
-// later.
-pub data Deadline {
-  at: MonotonicTime? = none,
-  overtime_until: MonotonicTime = MonotonicTime.distant_past(),
-}
+// With no time limit, `at` is none.
+pub data Deadline { at: MonotonicTime? = none }
 
 pub fn Deadline.after(limit: Duration?) -> Deadline {
   claim if limit is some(time) {
@@ -23,20 +20,25 @@ pub fn Deadline.after(limit: Duration?) -> Deadline {
   Deadline { at: Clock.monotonic() + time }
 }
 
+pub fn Deadline.no_sooner_than(self, time: MonotonicTime) -> Deadline {
+  at = @at else return self
+  Deadline { at: max(at, time) }
+}
+
 pub fn Deadline.left(self) -> Duration {
   claim result >= 0s
   claim if @at is some(at) and result > 0s {
-    last Clock.monotonic() returned now and now + result == max(at, @overtime_until)
+    last Clock.monotonic() returned now and now + result == at
   }
 
   at = @at else return forever
-  max(max(at, @overtime_until) - Clock.monotonic(), 0s)
+  max(at - Clock.monotonic(), 0s)
 }
 
 pub fn Deadline.is_up(self) -> Bool { @left() == 0s }
 
 pub fn Deadline.falls_within(self, wait: Duration) -> Bool {
-  @at is some(at) and wait > 0s and Clock.monotonic() + wait > max(at, @overtime_until)
+  @at is some(at) and wait > 0s and Clock.monotonic() + wait > at
 }
 
 // Returns none if there's time to go on, after the wait that the firewall has asked for.
@@ -46,9 +48,7 @@ pub fn Deadline.reason_to_stop(self, asked_wait: Duration) -> TimeUp? {
 }
 
 pub fn Deadline.check(self, asked_wait: Duration = 0s) {
-  claim if succeeds and @at is some(at) {
-    last Clock.monotonic() returned now and now < max(at, @overtime_until)
-  }
+  claim if succeeds and @at is some(at) { last Clock.monotonic() returned now and now < at }
 
   if @reason_to_stop(asked_wait) is some(up) { fail up }
 }

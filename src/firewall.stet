@@ -33,14 +33,14 @@ pub Unread is Shown {
   fn text(self) -> LogLine { @reason }
 }
 
-pub fn Firewall.read(self, tries: Int, deadline: Deadline) -> Listing {
+pub fn Firewall.read(self, tries: Int, cutoff: Deadline) -> Listing {
   call = web.Request {
     headers: [("cache-control", "no-cache")],
     max_body: system.no_limit,
     truncate_body: true,
   }
 
-  sent = @fetch(call, tries, deadline)
+  sent = @fetch(call, tries, cutoff)
   wait = asked_wait(sent)
   is_worth_retrying = wait is not none or web.verdict(call, sent) is :retry(_) | :busy(_)
   response = sent.require_success(call) catch e {
@@ -58,19 +58,19 @@ pub fn Firewall.read(self, tries: Int, deadline: Deadline) -> Listing {
 }
 
 // Between tries, the HTTP client obeys a short Retry-After in silence, and gives up at a long one.
-// It's canceled rather than given the deadline, since it would then give up early with no sign that
+// It's canceled rather than given the cutoff, since it would then give up early with no sign that
 // the time limit was why.
-fn Firewall.fetch(self, call: web.Request, tries: Int, deadline: Deadline) -> web.SendResult {
+fn Firewall.fetch(self, call: web.Request, tries: Int, cutoff: Deadline) -> web.SendResult {
   retry = web.Retry { max_attempts: tries, statuses: [408, 429, 500, 502, 503, 504] }
   var asks_too_much: web.SendResult? = none
   last = tasks.cancel_when(
     () => web.with_retries(call, retry, () => {
       sent = @api.send("/rules", call)
-      if not deadline.falls_within(asked_wait(sent) else 0s) { return with_wait_in_seconds(sent) }
+      if not cutoff.falls_within(asked_wait(sent) else 0s) { return with_wait_in_seconds(sent) }
       asks_too_much = sent
       :canceled(none)  // This is never tried again.
     }),
-    () => { _ = tasks.sleep(deadline.left()) },
+    () => { _ = tasks.sleep(cutoff.left()) },
   )
 
   asks_too_much else last
@@ -100,9 +100,11 @@ pub type Outcome =
   | not_now(LogLine, wait: Duration?)
   | refused(LogLine)
 
+pub fn Outcome.may_land(self) -> Bool { self is :accepted | :unknown(_, _) }
+
 // `seen` is the list that the step's position refers to. If it came with an ETag, the firewall
 // refuses the step once that list is out of date.
-pub fn Firewall.change(self, seen: Listing, step: Step, deadline: Deadline) -> Outcome {
+pub fn Firewall.change(self, seen: Listing, step: Step, time_limit: Deadline) -> Outcome {
   // The HTTP client never repeats a step by itself.
   claim Http.send.calls.size <= 1
 
@@ -112,7 +114,7 @@ pub fn Firewall.change(self, seen: Listing, step: Step, deadline: Deadline) -> O
 
   // The call is given no more than the time that's left.
   claim before web.Client.send(_, _, call) {
-    last Deadline.left(deadline) returned left and call.timeout is some(given) and given <= left
+    last Deadline.left(time_limit) returned left and call.timeout is some(given) and given <= left
   }
 
   // A step only counts as not taken if it never left, or got a 4xx.
@@ -134,8 +136,8 @@ pub fn Firewall.change(self, seen: Listing, step: Step, deadline: Deadline) -> O
     :remove => web.Request { method: "DELETE", headers, effect: :once }
   }
 
-  // A connection that's slow to open mustn't carry the step after the deadline.
-  timeout = min(longest_call, deadline.left())
+  // A connection that's slow to open mustn't carry the step after the time limit.
+  timeout = min(longest_call, time_limit.left())
   sent = @api.send("/rules/{step.at + 1}", web.Request { ..call, timeout, truncate_body: true })
   if sent.status() is some(200..=299) { return :accepted }
 

@@ -156,8 +156,8 @@ fn run(rules_file: Path, samples_file: Path, options: Options) {
 
   // The time limit counts from before anything is read, and is the one that the steps are held to.
   claim before inputs.read_rules(_) { Deadline.after(options.time_limit) returned _ }
-  claim before runner.carry_out(_, _, _, _, _, _, _, deadline) {
-    Deadline.after.calls.size == 1 and Deadline.after(options.time_limit) returned deadline
+  claim before runner.carry_out(_, _, _, _, _, _, _, time_limit) {
+    Deadline.after.calls.size == 1 and Deadline.after(options.time_limit) returned time_limit
   }
 
   // Unless the user has been warned, the plan protects every connection.
@@ -187,8 +187,8 @@ fn run(rules_file: Path, samples_file: Path, options: Options) {
   // Any other way to print can lose a line unnoticed, or end the run while a step is on its way.
   claim never uses Console.print except [io.write_stdout]
 
-  deadline = Deadline.after(options.time_limit)
-  (desired, samples, base, api) = deadline.limit_io(() => {
+  time_limit = Deadline.after(options.time_limit)
+  (desired, samples, base, api) = time_limit.limit_io(() => {
     (
       inputs.read_rules(rules_file),
       inputs.read_samples(samples_file),
@@ -202,8 +202,8 @@ fn run(rules_file: Path, samples_file: Path, options: Options) {
     }
   }
 
-  live = api.read(firewall.max_tries_per_read, deadline) catch e {
-    if deadline.reason_to_stop(e.wait) is some(up) {
+  live = api.read(firewall.max_tries_per_read, time_limit) catch e {
+    if time_limit.reason_to_stop(e.wait) is some(up) {
       fail Failure { cause: :stopped_unchanged, reason: "{up}" }
     }
 
@@ -224,8 +224,8 @@ fn run(rules_file: Path, samples_file: Path, options: Options) {
     if plan.steps.is_empty() {
       print_plan(goal, plan, live, options)  // The list matches, so this succeeds however late.
     } else {
-      deadline.check()
-      deadline.limit_io(() => print_plan(goal, plan, live, options))
+      time_limit.check()
+      time_limit.limit_io(() => print_plan(goal, plan, live, options))
     }
   } catch e {
     TimeUp(up) = e else fail Failure { cause: :stopped_unchanged, reason: "{e}" }
@@ -243,10 +243,10 @@ fn run(rules_file: Path, samples_file: Path, options: Options) {
     settle,
     options.allow_no_etag,
     keep_to_plan: base is not none,
-    deadline,
+    time_limit,
   )
 
-  output.note_by(deadline, "The firewall's list matches the file.")
+  output.note_by(time_limit, "The firewall's list matches the file.")
 }
 
 fn export_list() {

@@ -18,8 +18,8 @@ pub fn note(line: Str) {
   print(line) catch _ {}
 }
 
-// The same, but it doesn't wait for a slow reader much past the deadline.
-pub fn note_by(deadline: Deadline, line: Str) { deadline.limit_note(() => note(line)) }
+// The same, but it doesn't wait for a slow reader much past the cutoff.
+pub fn note_by(cutoff: Deadline, line: Str) { cutoff.limit_note(() => note(line)) }
 
 // Positions count from 1, as the firewall's do.
 pub fn print_step(goal: Goal, step: Step) {
@@ -50,8 +50,8 @@ pub fn warn_short_of_room() {
   print("The firewall is short of room, so only the samples are protected on the way.")
 }
 
-pub fn note_replan(deadline: Deadline, finding: Str, steps: [Step]) {
-  note_by(deadline, "{finding}. Replanned, with {steps.size.with_noun("step", "steps")} to go.")
+pub fn note_replan(cutoff: Deadline, finding: Str, steps: [Step]) {
+  note_by(cutoff, "{finding}. Replanned, with {steps.size.with_noun("step", "steps")} to go.")
 }
 
 pub fn print_new_plan(plan: Plan) {

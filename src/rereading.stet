@@ -12,6 +12,9 @@ const first_pause = 250ms
 const longest_pause = 15s
 const longest_silent_wait = 1m
 
+// A step whose call has ended. `expected` is the list that it should lead to.
+pub data Attempt { expected: List<Rule>, sent_at: MonotonicTime, outcome: Outcome }
+
 // The last read that didn't fail had these rules.
 pub spec fn is_latest_list(rules: [Rule]) -> Bool {
   has_read(rules)
@@ -27,17 +30,17 @@ spec fn is_each_wait_over() -> Bool {
 }
 
 // Returns the list once the last call can no longer change it. Until then, `latest` is the last
-// list that it has read.
+// list that it has read. `lands_within` is how long the step may take to show, after any wait that
+// its reply asked for.
 pub fn read_back(
   api: Firewall,
-  outcome: Outcome,
-  expected: [Rule],
-  settle: Duration,
-  deadline: Deadline,
+  attempt: Attempt,
+  lands_within: Duration,
+  cutoff: Deadline,
   edit latest: Listing?,
 ) -> Listing {
   claim if succeeds { last Firewall.read returned result }
-  claim if fails TimeUp(_) { deadline.at is not none }
+  claim if fails TimeUp(_) { cutoff.at is not none }
   claim if fails TimeUp(_) and old latest is none and latest is some(listing) {
     is_latest_list(listing.rules)
   }
@@ -45,30 +48,30 @@ pub fn read_back(
   // No read is made until the waits that the step's reply and the earlier reads asked for are over.
   claim before Firewall.read(_, tries, _) { tries == 1 and is_each_wait_over() }
   claim before Firewall.read(_, _, _) {
-    if outcome is :unknown(_, wait) | :not_now(_, some(wait)) { has_slept(wait) }
+    if attempt.outcome is :unknown(_, wait) | :not_now(_, some(wait)) { has_slept(wait) }
   }
 
-  match outcome {
-    :accepted => read_when_settled(api, expected, settle, deadline, edit latest)
+  match attempt.outcome {
+    :accepted => read_when_settled(api, attempt.expected, lands_within, cutoff, edit latest)
     :unknown(why, wait) => {
-      deadline.check(wait)
+      cutoff.check(wait)
       delay = if wait > 0s { " in {wait}," } else { "" }
       output.note_by(
-        deadline,
-        "The reply was lost ({why}). Rereading the list{delay} for up to {settle}.",
+        cutoff,
+        "The reply was lost ({why}). Rereading the list{delay} for up to {lands_within}.",
       )
-      sleep(wait, deadline)
-      read_when_settled(api, expected, settle, deadline, edit latest)
+      sleep(wait, cutoff)
+      read_when_settled(api, attempt.expected, lands_within, cutoff, edit latest)
     }
     :not_now(why, asked_wait) => {
-      deadline.check(asked_wait else 0s)
+      cutoff.check(asked_wait else 0s)
       wait = asked_wait else usual_wait
       output.note_by(
-        deadline,
+        cutoff,
         "The firewall didn't take the step ({why}). Rereading the list in {wait}.",
       )
-      sleep(wait, deadline)
-      read_patiently(api, deadline)
+      sleep(wait, cutoff)
+      read_patiently(api, cutoff)
     }
     :refused(why) => fail error.other("the firewall refused the step: {why}")
   }
@@ -80,65 +83,65 @@ pub fn read_back(
 fn read_when_settled(
   api: Firewall,
   expected: [Rule],
-  settle: Duration,
-  deadline: Deadline,
+  lands_within: Duration,
+  cutoff: Deadline,
   edit latest: Listing?,
 ) -> Listing {
-  claim (succeeds and result.rules == expected) or has_waited(settle) or fails TimeUp(_)
-  claim if fails TimeUp(_) { deadline.at is not none }
+  claim (succeeds and result.rules == expected) or has_waited(lands_within) or fails TimeUp(_)
+  claim if fails TimeUp(_) { cutoff.at is not none }
   claim if fails TimeUp(_) and old latest is none and latest is some(listing) {
     is_latest_list(listing.rules)
   }
 
-  settled_at = now() + settle
+  settled_at = now() + lands_within
   var pause = first_pause
   while now() < settled_at {
     invariant is_each_wait_over()
     invariant if old latest is none and latest is some(listing) { is_latest_list(listing.rules) }
 
     var asked_wait = 0s
-    seen: Listing? = api.read(tries: 1, deadline) catch e {
-      deadline.check(e.wait)
+    seen: Listing? = api.read(tries: 1, cutoff) catch e {
+      cutoff.check(e.wait)
       asked_wait = e.wait
       none
     }
 
     if seen is some(listing) and listing.rules == expected { return listing }
     if seen is not none { latest = seen }
-    wait_to_reread(max(asked_wait, min(pause, settled_at - now())), deadline)
+    wait_to_reread(max(asked_wait, min(pause, settled_at - now())), cutoff)
     pause = min(pause * 2, longest_pause)
   }
 
-  read_patiently(api, deadline)
+  read_patiently(api, cutoff)
 }
 
 // Between tries, this waits for as long as the firewall asks.
-fn read_patiently(api: Firewall, deadline: Deadline) -> Listing {
+fn read_patiently(api: Firewall, cutoff: Deadline) -> Listing {
   claim every Firewall.read(_, _, _) returned seen { succeeds and seen == result }
-  claim if fails TimeUp(_) { deadline.at is not none }
+  claim if fails TimeUp(_) { cutoff.at is not none }
 
   var pauses = backoff.Backoff.new()
   for _ in 1..max_tries_per_read {
     invariant is_each_wait_over() and Firewall.read never returned _
 
-    return api.read(tries: 1, deadline) catch e {
-      deadline.check(e.wait)
+    return api.read(tries: 1, cutoff) catch e {
+      cutoff.check(e.wait)
       if not e.is_worth_retrying { fail e }
-      wait_to_reread(max(e.wait, pauses.next_delay()), deadline)
+      wait_to_reread(max(e.wait, pauses.next_delay()), cutoff)
       continue
     }
   }
 
-  api.read(tries: 1, deadline) catch e {
-    deadline.check(e.wait)
+  api.read(tries: 1, cutoff) catch e {
+    cutoff.check(e.wait)
     fail e
   }
 }
 
-fn wait_to_reread(wait: Duration, deadline: Deadline) {
+fn wait_to_reread(wait: Duration, cutoff: Deadline) {
   if wait > longest_silent_wait {
-    output.note_by(deadline, "The firewall asked to be left alone. Rereading the list in {wait}.")
+    output.note_by(cutoff, "The firewall asked to be left alone. Rereading the list in {wait}.")
   }
 
-  sleep(wait, deadline)
+  sleep(wait, cutoff)
 }

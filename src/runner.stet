@@ -2,29 +2,24 @@
 // whenever a reply is lost or the list isn't what it expected. A run that has a base makes no new
 // plan, and stops at a list that's off its own.
 import error
-import tasks
 import ./deadline { Deadline, TimeUp }
 import ./differences
 import ./failure { Failure, says_nothing_changed }
-import ./firewall { Firewall, Listing, Outcome, longest_call }
+import ./firewall { Firewall, Listing }
 import ./output
+import ./overtime
 import ./planner
 import ./policy { Rule, has_unique_names, treatment }
 import ./progress { is_next_step, is_rest_of }
-import ./rereading { is_latest_list, read_back }
+import ./rereading { Attempt, is_latest_list }
 import ./safety {
   Goal, Step, after_step, fits, is_harmless, is_harmless_plan, is_safe, is_safe_plan,
 }
-import ./waiting { has_waited, now, sleep_until }
+import ./waiting { now }
 
 // These keep a run from going on forever, with a broken firewall or against another editor.
 const max_tries_per_step = 10
 const max_outside_edits = 10
-
-const time_for_last_read = 1s
-
-// A call that ends this near the time limit counts as cut off, in case its timer was early.
-const timer_slack = 10ms
 
 const no_etag_reason: LogLine = "the firewall sent no strong ETag, so a step needs --allow-no-etag"
 
@@ -41,11 +36,11 @@ spec fn is_each_step_waited_for() -> Bool {
     == Firewall.change.calls.count(call => call.result is some(:accepted | :unknown(_, _)))
 }
 
-spec fn is_wait_cut_short() -> Bool { read_back failed TimeUp(_) }
+spec fn is_wait_cut_short() -> Bool { rereading.read_back failed TimeUp(_) }
 
 // A time limit may add to the settle time, but never takes from it.
-spec fn is_settle_time(time: Duration, settle: Duration, deadline: Deadline) -> Bool {
-  if deadline.at is none { time == settle } else { time >= settle }
+spec fn is_settle_time(time: Duration, settle: Duration, time_limit: Deadline) -> Bool {
+  if time_limit.at is none { time == settle } else { time >= settle }
 }
 
 // With no ETag, nothing stops a position from shifting between the read and the step.
@@ -62,7 +57,7 @@ pub fn carry_out(
   settle: Duration,
   allow_no_etag: Bool,
   keep_to_plan: Bool,
-  deadline: Deadline,
+  time_limit: Deadline,
 ) {
   proved require has_unique_names(goal.desired)
   proved require is_safe_plan(goal, start.rules, planned)
@@ -93,13 +88,16 @@ pub fn carry_out(
     (Firewall.change never called and seen == start) or last Firewall.read returned seen
   }
 
-  claim before Firewall.change(_, _, _, _) { read_back.calls.size == Firewall.change.calls.size }
+  claim before Firewall.change(_, _, _, _) {
+    rereading.read_back.calls.size == Firewall.change.calls.size
+  }
+
   claim before Firewall.change(_, _, step, _) { last output.print_step(_, step) returned _ }
 
   // A step is only sent if, once it had been printed, the clock showed time left.
   claim before Firewall.change(_, _, _, given) {
-    given == deadline
-      and if deadline.at is some(at) and deadline.overtime_until <= at {
+    given == time_limit
+      and if time_limit.at is some(at) {
         after output.print_step(_, _) returned _ {
           any Clock.monotonic() returned time { time < at }
         }
@@ -111,30 +109,31 @@ pub fn carry_out(
   claim is_each_step_waited_for() or is_wait_cut_short()
 
   // Only a time limit cuts that wait short, and a step with no ETag still gets its settle time.
-  claim deadline.at is not none or not is_wait_cut_short()
+  claim time_limit.at is not none or not is_wait_cut_short()
   claim not is_wait_cut_short()
-    or read_back_unguarded failed TimeUp(_)
+    or overtime.read_back failed TimeUp(_)
     or (last Firewall.change(_, seen, _, _) returned outcome
       and (seen.etag is not none or outcome is :not_now(_, _)))
-  claim before read_back_unguarded(_, _, _, time, _, _, _) {
-    is_settle_time(time, settle, deadline)
-  }
+  claim before overtime.read_back(_, _, _, time, _, _) { time == settle }
 
   claim before rereading.read_when_settled(_, expected, time, _, _) {
-    is_settle_time(time, settle, deadline)
+    is_settle_time(time, settle, time_limit)
       and last Firewall.change(_, seen, step, _) returned _
       and expected == after_step(seen.rules, step)
   }
 
   // Each step's reply goes to `read_back`, which leaves the firewall alone for as long as it asks.
-  claim before read_back(_, outcome, _, _, _, _) { last Firewall.change returned outcome }
-  claim never uses Firewall.read except [read_back]
+  claim before rereading.read_back(_, attempt, _, _, _) {
+    last Firewall.change returned attempt.outcome
+  }
+
+  claim never uses Firewall.read except [rereading.read_back]
 
   // It only succeeds once it has seen the desired list.
   claim if succeeds {
     (Firewall.change never called and Firewall.read never called and start.rules == goal.desired)
       or (last Firewall.read returned seen and seen.rules == goal.desired)
-      or (deadline.at is not none and is_latest_list(goal.desired))
+      or (time_limit.at is not none and is_latest_list(goal.desired))
   }
 
   // It only says that nothing was changed if both the replies and the lists that it read say so.
@@ -159,22 +158,21 @@ pub fn carry_out(
     var expected = copy live.rules
     step.apply(edit expected)
 
-    announce(goal, step, deadline) catch e {
+    announce(goal, step, time_limit) catch e {
       TimeUp(up) = e else fail stopped("{e}", may_have_changed)
       fail stopped(up.with_steps_left(steps.size), may_have_changed)
     }
 
     sent_at = now()
-    outcome = api.change(live, step, deadline)
-    may_land = outcome is :accepted | :unknown(_, _)
-    if may_land { may_have_changed = true }
+    outcome = api.change(live, step, time_limit)
+    if outcome.may_land() { may_have_changed = true }
 
+    attempt = Attempt { expected, sent_at, outcome }
     var latest: Listing? = none
-    seen = (if may_land and live.etag is none {
-      time = settle + time_cut_off(sent_at, deadline)
-      read_back_unguarded(api, outcome, expected, time, deadline, steps.size == 1, edit latest)
+    seen = (if overtime.is_needed(live, attempt, time_limit) {
+      overtime.read_back(api, attempt, steps.size == 1, settle, time_limit, edit latest)
     } else {
-      read_back(api, outcome, expected, settle, deadline, edit latest)
+      rereading.read_back(api, attempt, settle, time_limit, edit latest)
     }) catch e {
       TimeUp(up) = e else fail stopped("{e}", may_have_changed)
       if latest is some(listing) and is_finished(goal, live, listing) { return }
@@ -208,22 +206,24 @@ pub fn carry_out(
       if seen.rules == expected {
         _ = steps.remove(0)
         setbacks.failed_tries = 0
-        if outcome is not :accepted { output.note_replan(deadline, "The step took effect", steps) }
+        if outcome is not :accepted {
+          output.note_replan(time_limit, "The step took effect", steps)
+        }
       } else if seen.rules == live.rules {
         setbacks.count_failed_try()
-        output.note_replan(deadline, "The step didn't take effect", steps)
+        output.note_replan(time_limit, "The step didn't take effect", steps)
       } else if overtaken is some(done) {
         proof progress.rest_is_as_safe(goal, live.rules, steps, done)
         proof progress.goes_on(start.rules, planned, live.rules, steps, done)
         steps.remove_range(0, done)
         setbacks.failed_tries = 0
-        output.note_replan(deadline, "The list is further along the plan", steps)
+        output.note_replan(time_limit, "The list is further along the plan", steps)
       } else {
         setbacks.count_outside_edit()
         plan =
           planner.plan(goal, seen.rules) else fail error.other("no safe plan was found from there")
         steps = copy plan.steps
-        deadline.limit_io(() => output.print_new_plan(plan))
+        time_limit.limit_io(() => output.print_new_plan(plan))
         setbacks.failed_tries = 0
       }
 
@@ -255,10 +255,10 @@ fn is_finished(goal: Goal, before: Listing, latest: Listing) -> Bool {
 }
 
 // Printing can take any time, if the output's reader is slow. So the time is checked after it too.
-fn announce(goal: Goal, step: Step, deadline: Deadline) {
-  deadline.check()
-  deadline.limit_io(() => output.print_step(goal, step))
-  deadline.check()
+fn announce(goal: Goal, step: Step, time_limit: Deadline) {
+  time_limit.check()
+  time_limit.limit_io(() => output.print_step(goal, step))
+  time_limit.check()
 }
 
 // The step's own rule is left out, since the step may or may not have been taken.
@@ -285,53 +285,6 @@ fn disturbed_sample(goal: Goal, seen: Listing) -> LogLine {
   }
 
   ""
-}
-
-// How much longer a step's call might have gone on, but for the time limit.
-fn time_cut_off(sent_at: MonotonicTime, deadline: Deadline) -> Duration {
-  if deadline.at is none or deadline.left() > timer_slack { return 0s }
-  max(sent_at + longest_call - now(), 0s).round_up(100ms)
-}
-
-// A step with no ETag could land on top of the next run's, and hit the wrong rule. So the time
-// limit can't end the run until that step shows, or the settle time has passed after its wait.
-fn read_back_unguarded(
-  api: Firewall,
-  outcome: Outcome,
-  expected: [Rule],
-  settle: Duration,
-  deadline: Deadline,
-  is_last_step: Bool,
-  edit latest: Listing?,
-) -> Listing {
-  claim if fails TimeUp(_) {
-    has_waited(if outcome is :unknown(_, wait) { wait + settle } else { settle })
-  }
-
-  settled_at = now() + if outcome is :unknown(_, wait) { wait + settle } else { settle }
-  extended = Deadline { ..deadline, overtime_until: settled_at + time_for_last_read }
-  tasks.cancel_when(
-    () => read_back(api, outcome, expected, settle, extended, edit latest),
-    () => {
-      // After its last step the run may yet finish, so it prints what it would with no limit.
-      if not is_last_step and tasks.sleep(deadline.left()) is :woke {
-        note_overtime(settled_at, extended)
-      }
-
-      while tasks.sleep(forever) is :woke {}
-    },
-  ) catch TimeUp(up) {
-    note_overtime(settled_at, extended)
-    sleep_until(settled_at)
-    fail up
-  }
-}
-
-fn note_overtime(settled_at: MonotonicTime, deadline: Deadline) {
-  left = (settled_at - Clock.monotonic()).round_up(100ms)
-  if left <= 0s { return }
-  action = "the run waits up to {left} more, despite --time-limit"
-  output.note_by(deadline, "The step has no ETag and may still land, so {action}.")
 }
 
 // This goes by the step's own rule, since someone else may have changed the others.

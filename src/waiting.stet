@@ -6,8 +6,8 @@ import ./deadline { Deadline, TimeUp }
 pub fn now() -> MonotonicTime { Clock.monotonic() }
 
 // A claim can't name tasks.sleep. Nothing cancels a run, so this only ends early by failing.
-pub fn sleep(time: Duration, deadline: Deadline) {
-  left = if deadline.at is none { time } else { deadline.left() }
+pub fn sleep(time: Duration, cutoff: Deadline) {
+  left = if cutoff.at is none { time } else { cutoff.left() }
   _ = tasks.sleep(min(time, left))
   if time > left { fail TimeUp {} }
 }
