@@ -140,7 +140,7 @@ fn run(rules_file: Path, samples_file: Path, options: Options) {
   }
 
   // The goal is made of the files and the list that was read.
-  claim before runner.carry_out(_, goal, start, _, settle, _, _, _) {
+  claim before runner.carry_out(_, goal, start, _, settings) {
     last Firewall.read returned start
       and (if options.base is none {
         goal.original == start.rules
@@ -151,17 +151,18 @@ fn run(rules_file: Path, samples_file: Path, options: Options) {
       and goal.max_rules == start.max_rules
       and inputs.read_rules returned goal.desired
       and inputs.read_samples returned goal.samples
-      and settle == (options.settle else default_settle)
+      and settings.settle == (options.settle else default_settle)
   }
 
   // The time limit counts from before anything is read, and is the one that the steps are held to.
   claim before inputs.read_rules(_) { Deadline.after(options.time_limit) returned _ }
-  claim before runner.carry_out(_, _, _, _, _, _, _, time_limit) {
-    Deadline.after.calls.size == 1 and Deadline.after(options.time_limit) returned time_limit
+  claim before runner.carry_out(_, _, _, _, settings) {
+    Deadline.after.calls.size == 1
+      and Deadline.after(options.time_limit) returned settings.time_limit
   }
 
   // Unless the user has been warned, the plan protects every connection.
-  claim before runner.carry_out(_, goal, start, steps, _, _, _, _) {
+  claim before runner.carry_out(_, goal, start, steps, _) {
     output.warn_short_of_room returned _ or is_harmless_plan(goal, start.rules, steps)
   }
 
@@ -234,18 +235,14 @@ fn run(rules_file: Path, samples_file: Path, options: Options) {
 
   if options.dry_run { return }
 
-  settle = options.settle else default_settle
-  runner.carry_out(
-    api,
-    goal,
-    live,
-    plan.steps,
-    settle,
-    options.allow_no_etag,
-    keep_to_plan: base is not none,
+  settings = runner.Settings {
+    settle: options.settle else default_settle,
+    allow_no_etag: options.allow_no_etag,
+    has_base: base is not none,
     time_limit,
-  )
+  }
 
+  runner.carry_out(api, goal, live, plan.steps, settings)
   output.note_by(time_limit, "The firewall's list matches the file.")
 }
 
