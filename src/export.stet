@@ -1,16 +1,14 @@
 // Writes the firewall's list as a rules file.
 import io
 import json
-import ./layout
 import ./output
 import ./policy { Rule, printable }
+import ./temporary { is_temporary }
 
 pub fn print(rules: [Rule]) {
   output.print(rules_file(rules))
   for rule in rules {
-    if layout.is_temporary(rule, desired: []) {
-      warn(rule, "is temporary, so leave it out of RULES")
-    }
+    if is_temporary(rule, desired: []) { warn(rule, "is temporary, so leave it out of RULES") }
 
     if rule.source.is_mapped() or rule.destination.is_mapped() {
       warn(rule, "is inside ::ffff:0:0/96, so write it as IPv4 in RULES")

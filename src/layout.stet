@@ -3,23 +3,16 @@
 // in or out.
 part proofs/layout
 
-import diff
-import ./policy { Rule, has_unique_names }
+import ./pairing
+import ./policy { Rule, has_unique_names, names_of }
 import ./safety { Step, after_step }
-
-const temporary_prefix = "reorder-tmp-"
+import ./temporary { is_copy, is_temporary, reserve_temporary_name }
 
 // A stand-in is a temporary copy of the arriving row just above it, under another name. It does
 // that row's work while a leaving rule still has the name.
 pub type Role = staying | leaving | arriving | stand_in
 
 pub data Row { rule: Rule, role: Role, starts_live: Bool }
-
-pub fn is_temporary(rule: Rule, desired: [Rule]) -> Bool {
-  rule.name.starts_with(temporary_prefix) and desired.all(wanted => wanted.name != rule.name)
-}
-
-fn is_copy(rule: Rule, real: Rule) -> Bool { real == Rule { ..rule, name: real.name } }
 
 // ## What a layout is
 
@@ -65,7 +58,7 @@ pub fn merge(live: [Rule], desired: [Rule]) -> List<Row> {
   proved require has_unique_names(desired)
   claim is_layout(result, live, desired)
 
-  partners = pair_up(live, desired)
+  partners = pairing.pair_up(live, desired)
   live_names = names_of(live)
   var used_names = live_names.union(names_of(desired))
   var rows = List<Row>(), from: Size = 0, to: Size = 0
@@ -123,8 +116,8 @@ pub fn merge(live: [Rule], desired: [Rule]) -> List<Row> {
   rows
 }
 
-// Returns the role of `live[from]`, or :arriving if `desired[to]` goes above it. The diff that
-// chose `partner` isn't proved, so it's only a hint. A wrong one could make a plan longer, but not
+// Returns the role of `live[from]`, or :arriving if `desired[to]` goes above it. Neither way of
+// pairing is proved, so `partner` is only a hint. A wrong one could make a plan longer, but not
 // unsafe.
 fn next_role(live: [Rule], from: Size, desired: [Rule], to: Size, partner: Size?) -> Role {
   if from == live.size { return :arriving }
@@ -132,95 +125,8 @@ fn next_role(live: [Rule], from: Size, desired: [Rule], to: Size, partner: Size?
   if partner != to { return :arriving }
   if live[from] == desired[to] { return :staying }
   if is_temporary(live[from], desired) and is_copy(live[from], desired[to]) { return :stand_in }
+
   :leaving
-}
-
-// For each live rule that needn't move, the position of the desired rule that it is or stands for.
-fn pair_up(live: [Rule], desired: [Rule]) -> Map<Size, Size> {
-  has_choice = live.any(rule => {
-    is_temporary(rule, desired) and desired.count(wanted => is_copy(rule, wanted)) > 1
-  })
-
-  if has_choice { return best_partners(live, desired) }
-
-  var partners = Map<Size, Size>()
-  for change in diff.items(with_real_names(live, desired), desired) {
-    if change is :same(from, to) { partners[from] = to }
-  }
-
-  partners
-}
-
-type Choice = skip_desired | pair | skip_live
-
-// A stand-in could stand for any of several rules that differ only by name, and a diff can't
-// express that. So this finds the best pairs for every top part of `live` with every top part of
-// `desired`. They're scored by their number, since each saves a place, and then by the steps that
-// they save.
-fn best_partners(live: [Rule], desired: [Rule]) -> Map<Size, Size> {
-  live_names = names_of(live)
-  var best = List.filled(desired.size + 1, (0, 0)), choices = List<List<Choice>>()
-  for rule in live {
-    is_stand_in = is_temporary(rule, desired)
-    var next: List<(Int, Int)> = [(0, 0)], chosen = List<Choice>()
-    for to, wanted in desired {
-      var paired = (0, 0)
-      if rule == wanted or (is_stand_in and is_copy(rule, wanted)) {
-        // A move takes four steps. A stand-in only saves any if its rule would need a new one.
-        saved = if not is_stand_in { 4 } else if live_names.has(wanted.name) { 2 } else { 0 }
-        paired = (best[to].0 + 1, best[to].1 + saved)
-      }
-
-      most = max(next[to], max(paired, best[to + 1]))
-      chosen.push(
-        if next[to] == most { :skip_desired } else if paired == most { :pair } else { :skip_live }
-      )
-      next.push(most)
-    }
-
-    best = next
-    choices.push(chosen)
-  }
-
-  var partners = Map<Size, Size>(), from = live.size, to = desired.size
-  while from > 0 and to > 0 {
-    choice = choices[from - 1][to - 1]
-    if choice is not :skip_desired { from -= 1 }
-    if choice is not :skip_live { to -= 1 }
-    if choice is :pair { partners[from] = to }
-  }
-
-  partners
-}
-
-fn names_of(rules: [Rule]) -> Set<policy.Name> {
-  claim every rule in rules { result.has(rule.name) }
-
-  Set.of(rules.map(rule => rule.name))
-}
-
-// Shows each stand-in that an earlier run left as the rule that it stands for, so that the merge
-// uses it again. One whose rule is already above it has done its job, and is left to be removed.
-fn with_real_names(live: [Rule], desired: [Rule]) -> List<Rule> {
-  var renamed = copy live
-  for at, rule in live {
-    if not is_temporary(rule, desired) { continue }
-    real = desired.first_where(wanted => is_copy(rule, wanted)) else continue
-    if at == 0 or live[at - 1] != real { renamed[at] = real }
-  }
-
-  renamed
-}
-
-fn reserve_temporary_name(edit used_names: Set<policy.Name>) -> policy.Name {
-  claim not (old used_names).has(result) and used_names.has(result)
-  claim every name in old used_names { used_names.has(name) }
-
-  var number = 1
-  while used_names.has("{temporary_prefix}{number}") { number += 1 }
-  name = "{temporary_prefix}{number}"
-  used_names.add(name)
-  name
 }
 
 // Returns the row of an arriving rule's stand-in, if it has one.

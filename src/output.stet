@@ -2,10 +2,10 @@
 import error
 import io
 import ./deadline { Deadline }
-import ./layout
 import ./planner { Plan }
 import ./policy { printable, treatment }
 import ./safety { Goal, Step }
+import ./temporary { is_temporary }
 
 // Prints a line that the run mustn't go on without.
 pub fn print(line: Str) {
@@ -25,7 +25,7 @@ pub fn note_by(cutoff: Deadline, line: Str) { cutoff.limit_note(() => note(line)
 pub fn print_step(goal: Goal, step: Step) {
   claim if succeeds { io.write_stdout returned _ }
 
-  mark = if layout.is_temporary(step.rule, goal.desired) { " (temporary)" } else { "" }
+  mark = if is_temporary(step.rule, goal.desired) { " (temporary)" } else { "" }
   print("{step.kind.name} {step.at + 1} {step.rule.describe()}{mark}")
 }
 

@@ -1,6 +1,7 @@
 import random
 import ./examples { SmallPort, SmallRule, rule, sample, small_rules, to_port }
 import ./policy { Action, treatment }
+import ./temporary { is_temporary }
 
 // Each of these rules allows one port, and has a sample.
 fn allowing(ports: [Int]) -> List<Rule> {
@@ -166,7 +167,7 @@ test "a list that's over the limit has a plan just if no rule has to go in" (
     found = plan(with_limit(max_rules, original, desired), original)
     if most_that_stay(original, desired) < desired.size {
       expect found is none
-    } else if not original.any(one => layout.is_temporary(one, desired)) {
+    } else if not original.any(one => is_temporary(one, desired)) {
       // A temporary rule that was left may be used as a stand-in, and then its rule has to go in.
       expect found is not none
     }

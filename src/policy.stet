@@ -41,6 +41,12 @@ pub spec fn has_unique_names(rules: [Rule]) -> Bool {
   }
 }
 
+pub fn names_of(rules: [Rule]) -> Set<Name> {
+  claim every rule in rules { result.has(rule.name) }
+
+  Set.of(rules.map(rule => rule.name))
+}
+
 pub Action is Json
 pub Rule is Json
 pub Sample is Json
