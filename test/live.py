@@ -1,20 +1,13 @@
-#!/usr/bin/env python3
+#!/usr/bin/env -S python3 -B
 # Runs the built program against the demo's firewall, over a real socket and at a large size. After
 # every change it tests the samples with a matcher of its own.
 import email.utils
 import ipaddress
-import json
-import os
-import pathlib
 import random
-import subprocess
-import sys
-import threading
 import time
+import unittest.mock
 
-sys.dont_write_bytecode = True
-sys.path.insert(0, str(pathlib.Path(__file__).resolve().parent.parent / "demo"))
-from firewall import Firewall, Handler
+from harness import Handler, arrange, handled_by, overlapping_rules, reorder, server
 
 rng = random.Random(1)
 
@@ -68,77 +61,60 @@ def treatment(rules, sample):
     return next((rule["action"] for rule in rules if matches(rule, sample)), "deny")
 
 
-class WatchedFirewall(Firewall):
-    def after_change(self):
-        rules = self.listing["rules"]
-        self.harmed += [sample for sample, action in self.kept if treatment(rules, sample) != action]
-        return self.version % 7 != 0  # Every seventh reply is lost, on a connection that's reused.
-
-
-server = WatchedFirewall(int(os.environ["PORT"]), {})
-threading.Thread(target=server.serve_forever, daemon=True).start()
-
-
-def reorder(title, old, new, samples, max_rules, *options, stdout=subprocess.PIPE):
-    server.listing = {"default": "deny", "rules": list(old), "max_rules": max_rules}
-    server.version = 0
-    pathlib.Path("rules.json").write_text(json.dumps(new))
-    pathlib.Path("samples.json").write_text(json.dumps(samples))
-    settings = {"FIREWALL_URL": os.environ["URL"], "FIREWALL_TOKEN": "placeholder-token"}
-    began = time.monotonic()
-    run = subprocess.run(
-        [os.environ["PROGRAM"], "rules.json", "samples.json", *options],
-        env={**os.environ, **settings}, stdout=stdout, stderr=subprocess.PIPE, text=True, timeout=120,
-    )
-    steps = [line for line in (run.stdout or "").splitlines() if line.startswith(("insert ", "remove "))]
-    print(f"{title}: exit {run.returncode}, {len(steps)} steps, {time.monotonic() - began:.1f} s")
-    return run.returncode, len(steps)
-
-
 def test_live(title, max_rules):
     old = [make_rule(number) for number in range(200)]
     new = edited(old, 15)
     samples = [make_sample(number) for number in range(150)]
-    server.kept = [(s, treatment(old, s)) for s in samples if treatment(old, s) == treatment(new, s)]
-    server.harmed = []
-    assert reorder(title, old, new, samples, max_rules) == (0, server.version)
-    assert server.listing["rules"] == new and server.harmed == []
+    kept = [(s, treatment(old, s)) for s in samples if treatment(old, s) == treatment(new, s)]
+    harmed = []
+
+    def watch():
+        harmed.extend(sample for sample, action in kept if treatment(server.listing["rules"], sample) != action)
+        return server.version % 7 != 0  # Every seventh reply is lost, on a connection that's reused.
+
+    arrange(old, new, samples, max_rules)
+    with unittest.mock.patch.object(server, "after_change", watch):
+        run = reorder(title)
+    assert run.returncode == 0 and len(run.steps) == server.version
+    assert server.listing["rules"] == new and harmed == []
 
 
 def test_large():
     old = [make_rule(number) for number in range(5000)]
     samples = [make_sample(number) for number in range(5000)]
-    assert reorder("5,000 reversed", old, old[::-1], samples, None, "--dry-run") == (0, 4 * 4999)
-    assert reorder("5,000 reversed, nearly full", old, old[::-1], samples, 5001, "--dry-run")[0] == 0
-    assert reorder("5,000 edited, nearly full", old, edited(old, 300), samples, 5001, "--dry-run")[0] == 0
+
+    def count_steps(title, new, max_rules):
+        arrange(old, new, samples, max_rules)
+        run = reorder(title, "--dry-run")
+        assert run.returncode == 0
+        return len(run.steps)
+
+    assert count_steps("5,000 reversed", old[::-1], None) == 4 * 4999
+    count_steps("5,000 reversed, nearly full", old[::-1], 5001)
+    count_steps("5,000 edited, nearly full", edited(old, 300), 5001)
 
 
-def test_hopeless():
-    # Hundreds of rules can change in almost any order, but the last one never fits.
+def expect_no_plan(title):
+    run = reorder(title)
+    assert run.returncode == 1 and run.steps == [] and server.version == 0
+    return run
+
+
+def test_over_the_limit():
+    # The file has one rule more than the firewall can hold, so it's refused with no search.
     old = [make_rule(number) for number in range(1000)]
     new = edited(old, 100) + [make_rule("one-too-many")]
-    samples = [make_sample(number) for number in range(1000)]
-    assert reorder("over the limit", old, new, samples, 1000) == (1, 0)
-    assert server.version == 0
+    arrange(old, new, [make_sample(number) for number in range(1000)], max_rules=1000)
+    expect_no_plan("over the limit")
 
 
-def overlapping(count):
-    """Rules that alternately deny and allow, and that all match ports 1 to 2000."""
-    anywhere = {"protocol": "tcp", "source": "any", "destination": "any"}
-    return [
-        {**anywhere, "name": f"rule-{n}", "action": ["deny", "allow"][n % 2], "ports": f"1-{2000 + n}"}
-        for n in range(count)
-    ]
-
-
-def test_too_long(held, order):
-    new = overlapping(1001)
+def test_over_the_limit_promptly(held, order):
+    # These rules all match every sample, so a search would be slow.
+    old, new = (overlapping_rules(count, 2000, ["deny", "allow"]) for count in (held, 1001))
     order(new)
-    title = f"one too many, from {held:,} rules, by {order.__name__}"
     samples = [{**make_sample(port), "protocol": "tcp", "port": port} for port in range(1, 1001)]
-    began = time.monotonic()
-    assert reorder(title, overlapping(held), new, samples, 1000) == (1, 0)
-    assert time.monotonic() - began < 5 and server.version == 0
+    arrange(old, new, samples, max_rules=1000)
+    assert expect_no_plan(f"one too many, from {held:,} rules, by {order.__name__}").seconds < 5
 
 
 class BusyHandler(Handler):
@@ -161,29 +137,29 @@ class BusyHandler(Handler):
 
 def test_retry_after(method, form, retry_after):
     old = [make_rule(number) for number in range(3)]
-    server.RequestHandlerClass = BusyHandler
-    server.kept, server.calls, server.busy_method, server.retry_after = [], [], method, retry_after
-    title = f"a {method} gets Retry-After as {form}"
-    assert reorder(title, old, old[:1], [], None, "--settle", "1s")[0] == 0
+    arrange(old, old[:1])
+    server.calls, server.busy_method, server.retry_after = [], method, retry_after
+    with handled_by(BusyHandler):
+        assert reorder(f"a {method} gets Retry-After as {form}", "--settle", "1s").returncode == 0
     (_, refused), (_, resumed) = server.calls[server.refused_call:][:2]
     assert resumed - refused >= 2 and server.listing["rules"] == old[:1]
-    server.RequestHandlerClass = Handler
 
 
 def test_full_disk():
     old = [make_rule(number) for number in range(3)]
+    arrange(old, old[::-1])
     with open("/dev/full", "w") as full:
-        exit_code, _ = reorder("no room for the output", old, old[::-1], [], None, stdout=full)
-    assert server.version == 0 and exit_code == 3
+        run = reorder("no room for the output", stdout=full)
+    assert server.version == 0 and run.returncode == 3
 
 
 test_live("with room", None)
 test_live("one free place", 201)
 test_large()
-test_hopeless()
+test_over_the_limit()
 for held in (0, 500, 999, 1000, 1200):
-    test_too_long(held, list.reverse)
-    test_too_long(held, rng.shuffle)
+    test_over_the_limit_promptly(held, list.reverse)
+    test_over_the_limit_promptly(held, rng.shuffle)
 for method in ("GET", "DELETE"):
     test_retry_after(method, "seconds", lambda: "2")
     test_retry_after(method, "a date", lambda: email.utils.formatdate(time.time() + 3, usegmt=True))

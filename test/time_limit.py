@@ -1,56 +1,13 @@
-#!/usr/bin/env python3
+#!/usr/bin/env -S python3 -B
 # Runs the built program with --time-limit against what the simulation lacks: real time, slow
 # planning, a connection that's slow to open, and pipes that block.
 import fcntl
 import json
 import os
-import pathlib
 import socket
-import subprocess
-import sys
 import threading
-import time
 
-sys.dont_write_bytecode = True
-sys.path.insert(0, str(pathlib.Path(__file__).resolve().parent.parent / "demo"))
-from firewall import Firewall, Handler
-
-
-def rules(count):
-    return [
-        {"name": f"rule-{port}", "action": "allow", "protocol": "tcp", "source": "any",
-         "destination": "10.0.0.0/24", "ports": str(port)}
-        for port in range(1, count + 1)
-    ]
-
-
-def samples(count):
-    return [
-        {"name": f"sample-{port}", "protocol": "tcp", "source": "192.0.2.1", "destination": "10.0.0.5", "port": port}
-        for port in range(1, count + 1)
-    ]
-
-
-server = Firewall(int(os.environ["PORT"]), {})
-threading.Thread(target=server.serve_forever, daemon=True).start()
-
-
-def arrange(old, new, sampled=(), max_rules=None):
-    server.listing, server.version = {"default": "deny", "rules": list(old), "max_rules": max_rules}, 0
-    pathlib.Path("rules.json").write_text(json.dumps(new))
-    pathlib.Path("samples.json").write_text(json.dumps(list(sampled)))
-
-
-def reorder(title, *options, rules_file="rules.json", stdout=subprocess.PIPE, url=os.environ["URL"]):
-    began = time.monotonic()
-    run = subprocess.run(
-        [os.environ["PROGRAM"], rules_file, "samples.json", *options],
-        env={**os.environ, "FIREWALL_URL": url, "FIREWALL_TOKEN": "placeholder-token"},
-        stdout=stdout, stderr=subprocess.PIPE, text=True, timeout=120,
-    )
-    run.seconds = time.monotonic() - began
-    print(f"{title}: exit {run.returncode}, {run.seconds:.1f} s, {run.stderr.strip()}")
-    return run
+from harness import Handler, arrange, handled_by, port_rules, port_samples, reorder, server
 
 
 def stopped_on_time(run, exit_code):
@@ -67,7 +24,7 @@ def pipe_with_room(room):
 
 
 def test_no_answer():
-    arrange([], rules(1))
+    arrange([], port_rules(1))
     with socket.create_server(("127.0.0.1", 0)) as silent:
         run = reorder("no answer", "--time-limit", "2s", url=f"http://127.0.0.1:{silent.getsockname()[1]}")
     assert stopped_on_time(run, 3) and run.stdout == ""
@@ -75,7 +32,7 @@ def test_no_answer():
 
 def test_slow_connection():
     # After the first read, the listener's queue is kept full, so the step's connection can't open.
-    arrange([], rules(1))
+    arrange([], port_rules(1))
     with socket.create_server(("127.0.0.1", 0), backlog=0) as listener, socket.socket() as filler:
         def answer_once():
             connection, _ = listener.accept()
@@ -105,16 +62,15 @@ class SlowHandler(Handler):
 
 
 def test_cut_off_step():
-    arrange(rules(2), rules(2)[1:])
-    server.RequestHandlerClass = SlowHandler
-    run = reorder("a step that's cut off", "--allow-no-etag", "--settle", "2s", "--time-limit", "1s")
-    server.RequestHandlerClass = Handler
-    assert run.returncode == 0 and server.listing["rules"] == rules(2)[1:]
+    arrange(port_rules(2), port_rules(2)[1:])
+    with handled_by(SlowHandler):
+        run = reorder("a step that's cut off", "--allow-no-etag", "--settle", "2s", "--time-limit", "1s")
+    assert run.returncode == 0 and server.listing["rules"] == port_rules(2)[1:]
 
 
 def test_blocked_output():
     for room, options, exit_code in ((0, [], 3), (30, [], 3), (300, [], 4), (300, ["--dry-run"], 3)):
-        arrange([], rules(20))
+        arrange([], port_rules(20))
         reader, writer = pipe_with_room(room)
         run = reorder(f"room for {room} bytes", "--time-limit", "2s", *options, stdout=writer)
         os.close(writer)
@@ -124,7 +80,7 @@ def test_blocked_output():
 
 
 def test_blocked_last_line():
-    arrange([], rules(1))
+    arrange([], port_rules(1))
     reader, writer = pipe_with_room(100)
     run = reorder("no room for the last line", "--time-limit", "2s", stdout=writer)
     assert run.returncode == 0 and 2 <= run.seconds < 3.5 and server.version == 1
@@ -134,13 +90,14 @@ def test_blocked_last_line():
 
 def test_blocked_file():
     os.mkfifo("unwritten")
-    assert stopped_on_time(reorder("a file that never comes", "--time-limit", "2s", rules_file="unwritten"), 3)
+    run = reorder("a file that never comes", "--time-limit", "2s", files=("unwritten", "samples.json"))
+    assert stopped_on_time(run, 3)
 
 
 def test_slow_planning():
-    old = rules(5000)
+    old = port_rules(5000)
     for options in ([], ["--dry-run"]):
-        arrange(old, old[::-1], samples(5000), max_rules=5001)
+        arrange(old, old[::-1], port_samples(5000), max_rules=5001)
         run = reorder("slow planning", "--time-limit", "1s", *options)
         assert run.returncode == 3 and "steps to go" in run.stderr and server.version == 0
 
