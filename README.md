@@ -1,15 +1,24 @@
 # Live Firewall Reorder
 
-`reorder` changes a live, first-match firewall list to the one in a file, one insertion or removal
-at a time. A sample connection that the old and new lists treat alike gets that treatment at every
-step. If no safe plan is found, nothing is changed.
+`reorder` changes the rules of a live firewall without cutting off the traffic that matters to you.
 
-## Running it
-`stet build` writes the program to tmp/main. To try it, start the demo firewall in one terminal:
+It's for a hosted firewall that uses the first rule that matches a connection, and whose HTTP
+interface inserts or removes only one rule in each call. Moving a rule then takes several *steps*,
+and the lists on the way could block your customers or let an intruder in.
 
-    python3 demo/firewall.py 8080 demo/live.json
+You give the command the list that you want, and some *samples*. A sample is one connection that
+matters, such as a customer's visit to your website. The command plans the steps, and checks every
+list on the way. A sample that the old and new lists both allow, or both deny, is *protected*: it
+gets that treatment at every step. If no safe plan is found, nothing is changed.
 
-In another, move its `web` rule to the top:
+## Trying it
+Build the program, which goes in tmp/main, and start the demo's firewall:
+
+    $ stet build
+    $ python3 demo/firewall.py 8080 demo/live.json
+
+That firewall holds the rules `block`, `ssh` and `web`, and demo/rules.json has `web` first. Make
+that change from another terminal:
 
     $ export FIREWALL_URL=http://127.0.0.1:8080 FIREWALL_TOKEN=demo
     $ tmp/main demo/rules.json demo/samples.json
@@ -21,12 +30,50 @@ In another, move its `web` rule to the top:
     remove 2 reorder-tmp-1: allow tcp from any to 10.0.0.5/32 port 443 (temporary)
     The firewall's list matches the file.
 
-A firewall on another machine needs an https URL. `--dry-run` prints the plan and changes nothing.
-`--settle TIME` is the longest that a change may take to show in the list, and is 60s by default.
-After a lost reply, the command rereads the list until it sees the change or that time is up, and
-then replans. If an error reply has Retry-After, it makes no call until that's up, even past the
-settle time, and announces any wait of over a minute after a step. A date there is counted from the
-reply's Date, or by the local clock if it has no valid one. One that comes to no wait is ignored.
+The first line names the one sample that the new list treats differently. Each step is then printed
+with its position, just before it's sent. Two rules can't have the same name, so a *temporary rule*
+keeps the website open while `web` moves.
+
+## The files
+The first file, RULES, has the list that you want, from the top down:
+
+    [{"name": "web", "action": "allow", "protocol": "tcp",
+      "source": "any", "destination": "10.0.0.5", "ports": "443"}]
+
+The second, SAMPLES, has the connections that matter:
+
+    [{"name": "customer", "protocol": "tcp",
+      "source": "203.0.113.7", "destination": "10.0.0.5", "port": 443}]
+
+Both are JSON. Every field is required, except that an icmp sample has no port.
+
+| Field | In a rule | In a sample |
+|-|-|-|
+| `name` | unique in the list | for messages |
+| `action` | `allow` or `deny` | |
+| `protocol` | `tcp`, `udp`, `icmp` or `any` | `tcp`, `udp` or `icmp` |
+| `source`, `destination` | an IPv4 or IPv6 address or network, or `any` | an address |
+| `ports` | the destination's: `"443"`, `"8000-8080"` or `"any"` | |
+| `port` | | the destination's, as a number |
+
+A rule's source or destination can't lie wholly inside `::ffff:0:0/96`, since a firewall may apply a
+rule for ::ffff:10.0.0.1 to nothing. Write it as IPv4. Wider networks such as `::/0` are valid.
+
+## Options and exit codes
+    tmp/main RULES SAMPLES [options]
+    tmp/main --export
+
+FIREWALL_URL and FIREWALL_TOKEN say how to reach the firewall. One on another machine needs an https
+URL.
+
+| Option | What it does |
+|-|-|
+| `--dry-run` | It prints the plan, and changes nothing. |
+| `--base BASE` | It names the list that RULES was written for, and stops at anyone else's edit. |
+| `--time-limit TIME` | It stops the run after this long, such as `30m`. |
+| `--settle TIME` | It gives the longest that a step may take to show in the list. The default is 60s. |
+| `--allow-no-etag` | It sends steps to a firewall that has no strong ETags, at some risk. |
+| `--export` | It prints the live list as a rules file, and changes nothing. |
 
 | Exit code | Meaning |
 |-|-|
@@ -34,51 +81,33 @@ reply's Date, or by the local clock if it has no valid one. One that comes to no
 | 1 | No safe plan was found. Nothing was changed. |
 | 2 | A file, an option or a setting is wrong. Nothing was changed. |
 | 3 | The firewall couldn't be read or reached, or sent no strong ETag, or turned the first step away with a 4xx, or the output couldn't be written, or `--time-limit` stopped the run. Nothing was changed. |
-| 4 | It stopped partway, and may have left temporary rules. Run it again to finish, unless the error asks for a fresh export or warns that this would undo someone's edit. "Known limits" has two more exceptions. |
+| 4 | The run stopped partway, and may have left temporary rules. |
 | 5 | With `--base`, the list isn't on the plan. Nothing was changed. |
 
-**A step is only sent if its list came with a strong ETag,** since nothing else can stop a position
-from shifting between a read and a step. Otherwise the run stops before that step, and a dry run
-says that it would. A weak ETag counts as none.
+After exit 4, run the command again to finish, unless the error asks for a fresh export or warns
+that this would undo someone's edit. [Known limits](#known-limits) has two more exceptions.
 
-`--allow-no-etag` sends such steps anyway, and still uses a strong ETag whenever one comes. A step
-may then remove the wrong rule or insert at the wrong place, and so cut off even a sample:
-- if someone else edits the list between a read and the step, or
-- if a step lands after the settle time, which may be after the command has exited with 0.
+## How it plans
+New rules go in from the top down, and then old ones come out from the bottom up. A rule that moves
+or is edited goes in as a temporary copy until its name is free. That order protects every
+connection, sampled or not. If the firewall is too full for it, the command searches for an order
+that protects the samples, and warns that it's short of room.
 
-The command can't tell when either will happen. So with that option, let only one person edit at a
-time, give `--settle` the firewall's longest delay, and after killing a run, wait that long before
-the next.
+A rerun reuses the temporary rules that it finds, and needs no more room than the run that stopped,
+even if some rules differ only by name. That can't be promised in two cases, unless it has `--base`:
+- The run that stopped was short of room. The rerun then searches afresh, and may take a temporary
+  rule for a copy of another rule that's alike. So it may choose another order, or find none.
+- The lists have over about 500 differences, when the rerun may move more rules than need be.
 
-## Stopping when the maintenance window closes
-`--time-limit TIME`, such as `--time-limit 30m`, counts from when the command starts. Without it,
-there's no limit. When the time is up, the run sends no more steps, and stops within about a second,
-even if it's waiting on the firewall. Planning isn't interrupted, and nor is a write to a blocked
-standard error. If the firewall asks for a wait that would end after the time is up, the run stops
-at once:
-
-    reorder: the firewall asked for a wait of 3600s, which would end after the --time-limit, with 2 steps to go. The list may be partly changed. Run the command again to finish.
-
-It exits with 3 if nothing has changed, and with 4 if something has or a step may still land. Being
-late doesn't keep a run that has finished from exiting with 0, and exits 1 and 5 are as usual.
-The option works with `--base`, with `--allow-no-etag` and in a dry run, but not with `--export`.
-
-**A stopped run undoes nothing.** It may leave temporary rules or, when room is short, leave a rule
-out until the next run. And a step that was sent in time may still land afterward, so leave a margin
-before the window closes.
-
-**With `--allow-no-etag`, a run can outlast its limit.** If the step that it has just sent had no
-strong ETag and may still land, it waits until that step shows or the settle time is up, and sends
-no other. Otherwise the next run could send the step again, and remove the wrong rule. The settle
-time starts after the step's Retry-After, however long. If the limit cut the call off, it starts
-when the call would have timed out, 10 s after it began. One last read may then take a second more.
-
-The run says how long it will wait, except as "Known limits" says.
+A plan to reverse 5,000 rules with 5,000 samples takes about 4 s, or 18 s with only one place free.
+Planning slows as more rules match each sample. In a full firewall, 1,000 rules that overlap heavily
+take 1 to 6 s with 1,000 samples, and twice as many of both take 8 times as long. With `--base`,
+finding a list's place among 20,000 steps takes a second or so.
 
 ## Tying a change to the list that it was written for
 A plain run makes the list match the file, and so undoes whatever a colleague has done since the
-file was written. If an edit during the run stops it, as by changing a protected sample's treatment,
-it prints the differences as described below, and names such a sample:
+file was written. If an edit during the run stops it, as by changing how a protected sample is
+treated, it prints the differences and names such a sample:
 
     Added incident: deny any from 203.0.113.7/32 to any
     reorder: someone else changed the list, and no safe plan was found from there. Sample admin changed from allow to deny. The list may be partly changed. Running again will undo the edit unless it's first put into RULES.
@@ -86,17 +115,18 @@ it prints the differences as described below, and names such a sample:
 To stop at any edit instead, export the list, and name that export as the base:
 
     $ tmp/main --export > base.json
-    $ cp base.json rules.json                                        # then edit rules.json
-    $ tmp/main rules.json samples.json --base base.json --dry-run    # have this approved
-    $ tmp/main rules.json samples.json --base base.json
+    $ cp base.json rules.json                                             # then edit rules.json
+    $ tmp/main rules.json demo/samples.json --base base.json --dry-run    # have this approved
+    $ tmp/main rules.json demo/samples.json --base base.json
 
 To go back afterward, swap the two files:
 
-    $ tmp/main base.json samples.json --base rules.json
+    $ tmp/main base.json demo/samples.json --base rules.json
 
 `--export` prints the live list as a rules file, one rule on each line. It needs no ETag, and takes
 no files or other options. Temporary rules and rules inside `::ffff:0:0/96` are exported as they
-are, each with a warning on standard error.
+are, each with a warning on standard error. BASE is read like RULES, except that it may have rules
+inside that range.
 
 With `--base`, the plan is the one for a firewall that holds BASE, and BASE is the old list for the
 samples. A list is *on the plan* if it equals BASE, RULES, or the list after one of the steps. From
@@ -121,7 +151,7 @@ the run they're from the list before the step, leaving out that step's own rule,
 
 To give up a change that stopped partway, use a fresh export as the base and the old base as RULES.
 
-**The limits:**
+**A base has these limits:**
 - The default action isn't in an export, so a change to it before the run goes unnoticed.
 - The plan is made again by each run. A changed limit, default action or samples file can change
   it, so it may not be the one that was approved, and a stopped run's list may be off it.
@@ -129,21 +159,30 @@ To give up a change that stopped partway, use a fresh export as the base and the
 - Going back is a change like any other, so in a full firewall it may have no safe plan. And a rule
   inside `::ffff:0:0/96` has to be rewritten as IPv4 before an export can serve as RULES.
 
-## The files
-All are JSON lists, as in demo/. Every field is required, except that an icmp sample has no port.
+## Stopping when the maintenance window closes
+`--time-limit TIME`, such as `--time-limit 30m`, counts from when the command starts. Without it,
+there's no limit. When the time is up, the run sends no more steps, and stops within about a second,
+even if it's waiting on the firewall. Planning isn't interrupted, and nor is a write to a blocked
+standard error. If the firewall asks for a wait that would end after the time is up, the run stops
+at once:
 
-| Field | In a rule | In a sample |
-|-|-|-|
-| `name` | unique in the list | for messages |
-| `action` | `allow` or `deny` | |
-| `protocol` | `tcp`, `udp`, `icmp` or `any` | `tcp`, `udp` or `icmp` |
-| `source`, `destination` | an IPv4 or IPv6 address or network, or `any` | an address |
-| `ports` | the destination's: `"443"`, `"8000-8080"` or `"any"` | |
-| `port` | | the destination's, as a number |
+    reorder: the firewall asked for a wait of 3600s, which would end after the --time-limit, with 2 steps to go. The list may be partly changed. Run the command again to finish.
 
-A rule's source or destination can't lie wholly inside `::ffff:0:0/96`, since a firewall may apply a
-rule for ::ffff:10.0.0.1 to nothing. Write it as IPv4. Wider networks such as `::/0` are valid.
-BASE is read like RULES, except that it may have such rules.
+It exits with 3 if nothing has changed, and with 4 if something has or a step may still land. Being
+late doesn't keep a run that has finished from exiting with 0, and exits 1 and 5 are as usual.
+The option works with `--base`, with `--allow-no-etag` and in a dry run, but not with `--export`.
+
+**A stopped run undoes nothing.** It may leave temporary rules or, when room is short, leave a rule
+out until the next run. And a step that was sent in time may still land afterward, so leave a margin
+before the window closes.
+
+**With `--allow-no-etag`, a run can outlast its limit.** If the step that it has just sent had no
+strong ETag and may still land, it waits until that step shows or the settle time is up, and sends
+no other. Otherwise the next run could send the step again, and remove the wrong rule. The settle
+time starts after the step's Retry-After, however long. If the limit cut the call off, it starts
+when the call would have timed out, 10 s after it began. One last read may then take a second more.
+
+The run says how long it will wait, unless it's waiting for a last step that the firewall accepted.
 
 ## The firewall's interface
 Positions count from 1. Each call has the token as `Authorization: Bearer`.
@@ -154,21 +193,31 @@ Positions count from 1. Each call has the token as `Authorization: Bearer`.
 | `POST /rules/N` | Inserts the rule in the body at position N, unless its name is taken or the list is full. |
 | `DELETE /rules/N` | Removes the rule at position N. |
 
-If the list comes with a strong ETag, each change sends it in `If-Match`, and expects 412 if it's
-out of date. A 4xx has to mean that nothing was done. Any other error, even a 503 with Retry-After,
-is waited for like a lost reply.
+### Lost replies
+A 4xx has to mean that nothing was done. After a lost reply or any other error, even a 503 with
+Retry-After, the step may still land. So the command rereads the list until it sees the change or
+the settle time is up, and then replans.
 
-## How it plans
-New rules go in from the top down, and then old ones come out from the bottom up. A rule that moves
-or is edited goes in as a temporary copy until its name is free. That order protects every
-connection, sampled or not. If the firewall is too full for it, the command searches for an order
-that protects the samples, and says so.
+If an error reply has Retry-After, the command makes no call until that's up, even past the settle
+time. After a step, it announces any wait of over a minute. A date there is counted from the reply's
+Date, or by the local clock if it has no valid one. One that comes to no wait is ignored.
 
-A rerun reuses the temporary rules that it finds, and needs no more room than the run that stopped,
-even if some rules differ only by name. That can't be promised in two cases, unless it has `--base`:
-- The run that stopped was short of room. The rerun then searches afresh, and may take a temporary
-  rule for a copy of another rule that's alike. So it may choose another order, or find none.
-- The lists have over about 500 differences, when the rerun may move more rules than need be.
+### ETags
+An ETag is the header by which a firewall names one version of its list. If the list comes with a
+strong one, each step sends it back in `If-Match`, and expects 412 if it's out of date.
+
+**A step is only sent if its list came with a strong ETag,** since nothing else can stop a position
+from shifting between a read and a step. Otherwise the run stops before that step, and a dry run
+says that it would. A weak ETag counts as none.
+
+`--allow-no-etag` sends such steps anyway, and still uses a strong ETag whenever one comes. A step
+may then remove the wrong rule or insert at the wrong place, and so cut off even a sample:
+- if someone else edits the list between a read and the step, or
+- if a step lands after the settle time, which may be after the command has exited with 0.
+
+The command can't tell when either will happen. So with that option, let only one person edit at a
+time, give `--settle` the firewall's longest delay, and after killing a run, wait that long before
+the next.
 
 ## Known limits
 - `--time-limit` doesn't end a run whose standard error is blocked too, as in a paused terminal. The
@@ -193,7 +242,7 @@ even if some rules differ only by name. That can't be promised in two cases, unl
 The proofs are about the lists that the command reads and the calls that it makes. They don't show
 that a run ends, or that it can't panic. They assume that the default action doesn't change.
 
-Proved of the plan:
+These things are proved of the plan:
 - Each step that's sent keeps the samples that the old and new lists treat alike, when it's applied
   to the list that was last read. This holds because every plan is checked at run time, and that
   check is proved to accept exactly the safe plans.
@@ -206,7 +255,7 @@ Proved of the plan:
   from text is proved to give no others. A sample's ::ffff:10.0.0.1 counts as 10.0.0.1.
 - No rule that's accepted from RULES has a source or destination wholly inside `::ffff:0:0/96`.
 
-Proved of a run:
+These are proved of a run:
 - No step is sent in a dry run, or before a safe plan has been found.
 - Without `--allow-no-etag`, a step is only sent if the list that it was checked against has a
   strong ETag. With or without it, the call has that list's strong ETag, if any, in `If-Match`.
@@ -230,29 +279,41 @@ Proved of a run:
   plan that this run made for BASE passes through it.
 - `--export` sends no step, and writes nothing to standard output until it has read the list.
 
-Only tested:
-- Reading the files and the firewall's list, the exit codes and the wording of what's printed.
-- That a step's HTTP call has the right method, position and rule.
-- That the run stops if someone changes the default action.
-- That less room is enough: a free place for each rule that's new, edited or moved, and one more.
-  Over about 500 differences, more rules may be moved than need be.
-- The search in a nearly full firewall, which may miss a plan that exists, and that its plans also
-  suit a firewall that applies a rule for ::ffff:10.0.0.1 to 10.0.0.1.
-- That a step is judged by a list read after its wait, and that an accepted one is never sent again.
-- That the list last read is still the live one. That rests on the firewall obeying
-  `If-Match`, or with `--allow-no-etag` on changes landing within the settle time. It's simulated
-  with lost replies, late changes, kills and two runs at once.
-- That `--time-limit` stops a run promptly, counts the steps to go, and changes nothing in a run
-  that it doesn't stop, and that the HTTP client keeps to the time that a call is given.
-- That a run with `--time-limit` still waits for a step that may have been taken, even past the
-  limit if that step had no strong ETag, and for the rest of a call that was cut off.
-- That another run finishes one that stopped, with `--base` or without, and needs no more room.
-- That a Retry-After date asks for the same wait on any local clock.
-- That an export reads back as the same list, which differences are printed, and which sample an
-  error names.
-- With `--base`, that a run goes on from a list that's further along the plan, and stops at one
-  that's earlier.
-- Size. A plan to reverse 5,000 rules with 5,000 samples takes about 4 s, or 18 s with only one
-  place free. Planning slows as more rules match each sample: in a full firewall, 1,000 rules that
-  overlap heavily take 1 to 6 s with 1,000 samples, and twice as many of both take 8 times as long.
-  With `--base`, finding a list's place among 20,000 steps takes a second or so.
+These things are only tested:
+- The files and the firewall's list are read correctly, and the exit codes and messages are right.
+- A step's HTTP call has the right method, position and rule.
+- The run stops if someone changes the default action.
+- Less room is enough: a free place for each rule that's new, edited or moved, and one more. Over
+  about 500 differences, more rules may be moved than need be.
+- The search in a nearly full firewall finds plans, though it may miss one that exists. Its plans
+  also suit a firewall that applies a rule for ::ffff:10.0.0.1 to 10.0.0.1.
+- A step is judged by a list read after its wait, and an accepted one is never sent again.
+- The list last read is still the live one. That rests on the firewall obeying `If-Match`, or with
+  `--allow-no-etag` on changes landing within the settle time. It's simulated with lost replies,
+  late changes, kills and two runs at once.
+- `--time-limit` stops a run promptly, counts the steps to go, and changes nothing in a run that it
+  doesn't stop. The HTTP client keeps to the time that a call is given.
+- A run with `--time-limit` still waits for a step that may have been taken. If that step had no
+  strong ETag, it does so even past the limit, and for the rest of a call that was cut off.
+- Another run finishes one that stopped, with `--base` or without, and needs no more room.
+- A Retry-After date asks for the same wait on any local clock.
+- An export reads back as the same list, the right differences are printed, and an error names the
+  right sample.
+- With `--base`, a run goes on from a list that's further along the plan, and stops at one that's
+  earlier.
+- Large lists are planned in seconds, at the sizes that the scripts in test/ try.
+
+## Working on it
+`stet prove` checks the proofs, and `stet test --scripts` runs all the tests. NOTES.md has the rules
+that must always hold, and the finer ones that this page leaves out.
+
+| Where | What's there |
+|-|-|
+| src/main.stet | It reads the options and the files, makes the first plan, and reports a failure. |
+| src/planner.stet | It proposes a plan, by way of layout.stet, pairing.stet and search.stet. |
+| src/safety.stet | It says what a safe plan is, and checks each one. |
+| src/runner.stet | It sends the steps, and judges the list after each. |
+| src/rereading.stet | It waits for a step to show. overtime.stet does so past `--time-limit`. |
+| src/firewall.stet | It makes the HTTP calls. |
+| src/main.tests, src/tests/ | They run the command against a fake firewall, with a file for each subject. |
+| test/ | These scripts run the built program against the demo's firewall, at large sizes and in real time. |
