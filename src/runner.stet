@@ -243,6 +243,7 @@ fn Run.go_on_from(edit self, take seen: Listing, attempt: Attempt) {
     and @steps.size > 0
     and attempt.expected == after_step(@live.rules, @steps[0])
   claim if succeeds { @live == old seen and @is_on_course() }
+  claim if fails Failure(failure) { failure.cause is not :no_plan | :bad_input }
 
   step = @steps[0]
   finding = @judge(seen.rules, attempt.expected)
